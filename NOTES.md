@@ -1,0 +1,19 @@
+# Notes
+
+## Open questions
+- **Is the nozzle flat or round?** It's taken to be flat, as most bench tunnels are: two mirrored
+  walls between parallel side plates. Its contour is wrong for a nozzle turned on a lathe.
+- **Is an overexpanded pressure usable?** Yes, since ideally its shocks are outside the nozzle. But
+  a real open jet tends to leave the wall once the exit pressure is under 0.4 of the back pressure,
+  which lets those shocks in. Whether it does depends on the test section, which isn't an input, so
+  such a pressure stays usable and gets a warning.
+- **Does "can run it" include the flow rate?** Only pressures are given, so they alone decide. The
+  mass flow is printed, to be compared with what the compressor or the tank can give.
+
+## Rules that always hold
+1. The wall delivers even, parallel flow at the speed that I asked for.
+2. Each characteristic sent toward the wall ends at exactly one wall point.
+3. The wall's points are listed in downstream order.
+4. I never get coordinates from a net whose lines of the same family cross.
+5. A pressure that leaves a shock inside the nozzle is marked unusable.
+6. I'm told that my supply can run the nozzle exactly when one of its pressures is usable.
