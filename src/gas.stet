@@ -1,0 +1,50 @@
+// The relations of a perfect gas with constant specific heats. Angles are in radians, and a
+// "total" pressure or temperature is the one that the gas has when it's at rest.
+import ./roots
+
+// A size, a pressure or the like. The range is far wider than any laboratory's, and is only there
+// so that products of a few of them can't overflow.
+pub type Positive = F64 where 1e-30 <= it <= 1e30, "has to be positive, from 1e-30 to 1e30"
+pub type AboveOne = F64 where 1.0 < it <= 1e30, "has to be above 1, and at most 1e30"
+
+pub data Gas {
+  gamma: AboveOne,     // the ratio of specific heats
+  constant: Positive,  // J/(kg K)
+}
+
+pub const air = Gas { gamma: 1.4, constant: 287.05 }
+
+// Powers of the temperature ratio go through its logarithm, which keeps their digits when gamma is
+// near 1 and the exponents are huge.
+fn Gas.log_temperature_ratio(self, mach: F64) -> F64 {
+  -((@gamma - 1.0) / 2.0 * mach * mach).log1p()
+}
+
+// Static temperature over total temperature.
+pub fn Gas.temperature_ratio(self, mach: F64) -> F64 { @log_temperature_ratio(mach).exp() }
+
+// Static pressure over total pressure.
+pub fn Gas.pressure_ratio(self, mach: F64) -> F64 {
+  (@log_temperature_ratio(mach) * @gamma / (@gamma - 1.0)).exp()
+}
+
+// The area of a stream over the area that it has where it's sonic.
+pub fn Gas.area_ratio(self, mach: F64) -> F64 {
+  cooling = @log_temperature_ratio(1.0) - @log_temperature_ratio(mach)
+  (cooling * (@gamma + 1.0) / (2.0 * (@gamma - 1.0))).exp() / mach
+}
+
+// The angle through which sonic flow has to turn to expand to this Mach number.
+pub fn Gas.prandtl_meyer(self, mach: F64) -> F64 {
+  stretch = ((@gamma + 1.0) / (@gamma - 1.0)).sqrt()
+  cotangent = mach_cotangent(mach)
+  stretch * (cotangent / stretch).atan() - cotangent.atan()
+}
+
+// The angle between the flow and its characteristics, at this Prandtl-Meyer angle.
+pub fn Gas.mach_angle(self, prandtl_meyer: F64) -> F64 {
+  roots.bisect(0.0, 1.0, sine => @prandtl_meyer(1.0 / sine) <= prandtl_meyer).asin()
+}
+
+// The cotangent of the Mach angle.
+pub fn mach_cotangent(mach: F64) -> F64 { ((mach - 1.0) * (mach + 1.0)).sqrt() }
