@@ -1,0 +1,31 @@
+fn in_air(mach: AboveOne, lines: LineCount) -> Design { Design { gas: gas.air, mach, lines } }
+
+fn Nozzle.lip(self) -> Point { net.end_of(@net.toward_wall[@design.lines - 1]) }
+
+test "the shortest Mach 2.4 nozzle has the textbook's corner and area ratio" {
+  nozzle = Nozzle(in_air(2.4, 40))
+  expect nozzle.steepest_angle.to_degrees().is_near(18.373, 5e-4)
+  expect nozzle.lip().y.is_near(2.403, 5e-4)
+}
+
+test "the last characteristic runs straight from the axis to the lip, at the exit's Mach angle" {
+  mach = each(1.05, 2.0, 4.0)
+  [start, lip] = Nozzle(in_air(mach, 20)).net.toward_wall[19] else panic("it has a bend")
+  expect start.y == 0.0
+  expect (lip.y / lip.y.hypot(lip.x - start.x)).is_near(1.0 / mach, 1e-12)
+}
+
+test "twice the lines leave a quarter of the error" {
+  design = Design {
+    ..in_air(each(1.5, 3.0), 20),
+    gas: Gas { ..gas.air, gamma: each(1.2, 1.4, 1.67) },
+  }
+
+  coarse = Nozzle(design)
+  fine = Nozzle(Design { ..design, lines: 40 })
+  expect (coarse.area_error / fine.area_error).is_near(4.0, 0.5)
+}
+
+test "a net that misses the exit's area is rejected" {
+  expect Nozzle(in_air(5.0, 7)) fails TooCoarse.wrong_exit_area(_)
+}
