@@ -1,0 +1,89 @@
+// The cutting coordinates of the upper wall. The rules here are about the rounded numbers that are
+// written, since rounding could merge points that the net kept apart.
+import csv
+import ./gas { Positive }
+import ./geometry { Point }
+import ./net { end_of }
+import ./nozzle { Nozzle }
+
+pub type Millimeters = Decimal(6)
+
+pub data WallPoint {
+  x: Millimeters,
+  y: Millimeters,
+  characteristic: Int?,  // the one that ends here, counting from 1
+}
+
+WallPoint is csv.Csv { x as "x_mm", y as "y_mm" }
+
+pub type Contour { pub readonly points: List<WallPoint> }
+  claim @points.size >= 2
+  claim opens_downstream(@points)
+
+// A wall that narrowed anywhere would compress the flow into a shock.
+pub spec fn opens_downstream(points: [WallPoint]) -> Bool {
+  every at in 1..points.size {
+    points[at - 1].x < points[at].x and points[at - 1].y <= points[at].y
+  }
+}
+
+pub type Uncuttable = too_large | too_small | narrows
+
+pub fn Contour.new(shape: Nozzle, throat_height: Positive) -> Contour {
+  // Each characteristic is named exactly once, and no other is.
+  claim if succeeds {
+    every number: Int {
+      result.points.count(point => point.characteristic == number)
+        == if 1 <= number <= shape.design.lines { 1 } else { 0 }
+    }
+  }
+
+  // The point that names it is its end, at full size.
+  claim if succeeds {
+    every point in result.points { is_at_its_end(point, shape, throat_height) }
+  }
+
+  var points: List<WallPoint> = [wall_point(nozzle.throat, throat_height, none)]
+  for at, line in shape.net.toward_wall {
+    points.push(wall_point(end_of(line), throat_height, at + 1))
+  }
+
+  check_order(points)
+  Contour { points }
+}
+
+spec fn is_at_its_end(point: WallPoint, shape: Nozzle, throat_height: Positive) -> Bool {
+  number = point.characteristic else return true
+  1 <= number <= shape.net.toward_wall.size
+    and shape.net.toward_wall[number - 1].last() is some(end)
+    and full_size(end.x, throat_height) == point.x
+    and full_size(end.y, throat_height) == point.y
+}
+
+fn full_size(length: F64, throat_height: Positive) -> Millimeters? {
+  Millimeters.from_float(length * throat_height / 2.0, :half_even)
+}
+
+fn wall_point(point: Point, throat_height: Positive, characteristic: Int?) -> WallPoint {
+  x = full_size(point.x, throat_height) else fail Uncuttable.too_large
+  y = full_size(point.y, throat_height) else fail Uncuttable.too_large
+  WallPoint { x, y, characteristic }
+}
+
+fn check_order(points: [WallPoint]) {
+  claim succeeds == opens_downstream(points)
+
+  for at in 1..points.size {
+    if points[at].x <= points[at - 1].x { fail Uncuttable.too_small }
+    if points[at].y < points[at - 1].y { fail Uncuttable.narrows }
+  }
+}
+
+pub fn Contour.lip(self) -> WallPoint { @points[@points.size - 1] }
+
+pub fn Contour.to_csv(self) -> Text {
+  var writer = csv.Writer.for_programs(',', line_ending: :lf)
+  writer.write_header<WallPoint>()
+  for point in @points { writer.write_record(point) }
+  writer.take_text()
+}
