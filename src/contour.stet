@@ -84,6 +84,9 @@ pub fn Contour.lip(self) -> WallPoint { @points[@points.size - 1] }
 pub fn Contour.to_csv(self) -> Text {
   var writer = csv.Writer.for_programs(',', line_ending: :lf)
   writer.write_header<WallPoint>()
-  for point in @points { writer.write_record(point) }
+  for point in @points {
+    writer.write_record(point) catch _ { panic("each field of a WallPoint fits in one cell") }
+  }
+
   writer.take_text()
 }

@@ -1,0 +1,36 @@
+// What the user is told when a design is rejected.
+import ./contour { Uncuttable }
+import ./net { Flaw }
+import ./nozzle { TooCoarse }
+
+const advice = "Try more --lines or a lower --mach."
+
+pub fn for_flaw(flaw: Flaw) -> Text {
+  reason = match flaw {
+    :crossing(family, earlier, later) =>
+      "characteristics {earlier} and {later} toward the {family.goal} cross"
+    :turns_back(family, line) =>
+      "characteristic {line} toward the {family.goal} doesn't run downstream"
+    :wall_turns_back => "its wall points aren't in downstream order"
+  }
+
+  "the net is rejected, because {reason}. {advice}"
+}
+
+pub fn for_coarse_net(sign: TooCoarse) -> Text {
+  match sign {
+    :wrong_exit_area(error) => {
+      percent = (error.abs() * 100.0).to_fixed(2)
+      "the net is too coarse, because its exit area is off by {percent}%. {advice}"
+    }
+  }
+}
+
+pub table for_contour(reason: Uncuttable) -> Str {
+  :too_large => "the nozzle is too large for its coordinates to be written."
+  :too_small => "two wall points are less than 0.000001 mm apart. Try a larger --throat-height."
+  :narrows   => "the net is rejected, because its wall narrows. Try more --lines."
+}
+
+expect for_flaw(:crossing(:toward_wall, 3, 5))
+  .starts_with("the net is rejected, because characteristics 3 and 5 toward the wall cross.")
