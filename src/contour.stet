@@ -17,7 +17,7 @@ pub data WallPoint {
 WallPoint is csv.Csv { x as "x_mm", y as "y_mm" }
 
 pub type Contour { pub readonly points: List<WallPoint> }
-  claim @points.size >= 2
+  claim @points.size >= 2 and @points[0].x == 0
   claim opens_downstream(@points)
 
 // A wall that narrowed anywhere would compress the flow into a shock.
@@ -43,7 +43,8 @@ pub fn Contour.new(shape: Nozzle, throat_height: Positive) -> Contour {
     every point in result.points { is_at_its_end(point, shape, throat_height) }
   }
 
-  var points: List<WallPoint> = [wall_point(nozzle.throat, throat_height, none)]
+  half_height = full_size(1.0, throat_height) else fail Uncuttable.too_large
+  var points: List<WallPoint> = [WallPoint { x: 0, y: half_height, characteristic: none }]
   for at, line in shape.net.toward_wall {
     points.push(wall_point(end_of(line), throat_height, at + 1))
   }
@@ -79,7 +80,21 @@ fn check_order(points: [WallPoint]) {
   }
 }
 
-pub fn Contour.lip(self) -> WallPoint { @points[@points.size - 1] }
+pub fn Contour.lip(self) -> WallPoint {
+  claim result.x > 0
+
+  @points[@points.size - 1]
+}
+
+pub fn as_float(length: Millimeters) -> F64 { F64(length.units) / 1e6 }
+
+// How far the wall is above the throat at `x`, in millimeters, if it's cut straight between points.
+pub fn Contour.rise_at(self, x: F64) -> F64 {
+  at = @points[1..].find_where(point => x <= as_float(point.x)) else panic("x is past the lip")
+  (start, end) = (@points[at], @points[at + 1])
+  slope = as_float(end.y - start.y) / as_float(end.x - start.x)
+  as_float(start.y - @points[0].y) + slope * (x - as_float(start.x))
+}
 
 pub fn Contour.to_csv(self) -> Text {
   var writer = csv.Writer.for_programs(',', line_ending: :lf)

@@ -48,3 +48,28 @@ pub fn Gas.mach_angle(self, prandtl_meyer: F64) -> F64 {
 
 // The cotangent of the Mach angle.
 pub fn mach_cotangent(mach: F64) -> F64 { ((mach - 1.0) * (mach + 1.0)).sqrt() }
+
+// Static pressure behind a normal shock over that ahead of it, where the Mach number is `mach`.
+pub fn Gas.shock_pressure_jump(self, mach: F64) -> F64 {
+  1.0 + 2.0 * @gamma / (@gamma + 1.0) * (mach * mach - 1.0)
+}
+
+pub fn Gas.mach_behind_shock(self, mach: F64) -> F64 {
+  half = (@gamma - 1.0) / 2.0
+  ((1.0 + half * mach * mach) / (@gamma * mach * mach - half)).sqrt()
+}
+
+// The share of the total pressure that's left behind a normal shock.
+pub fn Gas.shock_recovery(self, mach: F64) -> F64 {
+  @pressure_ratio(mach) * @shock_pressure_jump(mach) / @pressure_ratio(@mach_behind_shock(mach))
+}
+
+// The flow through each square meter, in kg/s, from totals in pascals and kelvins.
+pub fn Gas.mass_flux(self, mach: F64, total_pressure: F64, total_temperature: F64) -> F64 {
+  temperature = total_temperature * @temperature_ratio(mach)
+  total_pressure * @pressure_ratio(mach) * mach * (@gamma / (@constant * temperature)).sqrt()
+}
+
+pub fn Gas.subsonic_mach(self, area_ratio: F64) -> F64 {
+  roots.bisect(0.0, 1.0, mach => @area_ratio(mach) <= area_ratio)
+}

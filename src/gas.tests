@@ -29,3 +29,21 @@ test "the Mach angle is found from the Prandtl-Meyer angle" {
   mach = each(1.0, 1.0001, 1.3, 2.0, 6.0, 20.0)
   expect gas.mach_angle(gas.prandtl_meyer(mach)).sin().is_near(1.0 / mach, 1e-12)
 }
+
+test "normal shocks in air agree with the tables of NACA Report 1135" {
+  (mach, behind, jump, recovery) = each(
+    (1.0, 1.0, 1.0, 1.0),
+    (1.5, 0.7011, 2.458, 0.9298),
+    (2.0, 0.5774, 4.5, 0.7209),
+    (5.0, 0.4152, 29.0, 0.06172),
+  )
+  expect air.mach_behind_shock(mach).is_near(behind, 5e-5)
+  expect air.shock_pressure_jump(mach).is_near(jump, 5e-4)
+  expect air.shock_recovery(mach).is_near(recovery, 5e-5)
+}
+
+test "choked air obeys Fliegner's formula" {
+  expect air.mass_flux(1.0, 1e5, 400.0).is_near(0.04041 * 1e5 / 20.0, 0.03)
+}
+
+expect air.subsonic_mach(1.3398).is_near(0.5, 5e-5)

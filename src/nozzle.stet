@@ -62,7 +62,7 @@ fn Wave.advance(edit self, node: Node) {
 
 fn Wave.ending_at(self, end: Point) -> Line { @trail + [@tip.point, end] }
 
-pub const throat = Point { x: 0.0, y: 1.0 }
+const throat = Point { x: 0.0, y: 1.0 }
 const throat_center = Point { x: 0.0, y: 0.0 }
 
 // The Prandtl-Meyer angle where this line reaches the axis. Even steps in the cotangent of the

@@ -1,0 +1,125 @@
+// What the nozzle does at each supply pressure, by one-dimensional flow with a normal shock.
+// Pressures are absolute, in kPa.
+import ./contour { Contour, as_float }
+import ./gas { AboveOne, Gas, Positive }
+import ./roots
+
+pub data Tunnel {
+  gas: Gas,
+  mach: AboveOne,
+  throat_area: F64,       // m²
+  temperature: Positive,  // of the supply, in K
+  back_pressure: Positive,
+}
+
+pub data Shock {
+  x: F64,     // mm from the throat
+  mach: F64,  // just ahead of it
+}
+
+// In order of rising supply pressure.
+pub type Regime =
+  | no_flow
+  | subsonic
+  | shock_inside(Shock)
+  | may_separate
+  | overexpanded
+  | matched
+  | underexpanded
+
+pub table is_usable(regime: Regime) -> Bool {
+  :no_flow or :subsonic or :shock_inside(_)                    => false
+  :may_separate or :overexpanded or :matched or :underexpanded => true
+}
+
+pub data Run { pressure: Positive, regime: Regime, mass_flow: F64 }
+
+// Summerfield's rule of thumb: a jet tends to leave the wall below this share of the back pressure.
+pub const separation_ratio = 0.4
+
+// An exit pressure counts as matched when it's within this share of the back pressure.
+const match_tolerance = 0.01
+
+// The supply pressure at which the throat becomes sonic.
+pub fn Tunnel.choking_pressure(self) -> F64 {
+  @back_pressure / @gas.pressure_ratio(@gas.subsonic_mach(@gas.area_ratio(@mach)))
+}
+
+// The supply pressure at which the shock stands in the exit.
+pub fn Tunnel.starting_pressure(self) -> F64 {
+  @matched_pressure() / @gas.shock_pressure_jump(@mach)
+}
+
+// The supply pressure at which the jet leaves at the back pressure.
+pub fn Tunnel.matched_pressure(self) -> F64 { @back_pressure / @gas.pressure_ratio(@mach) }
+
+pub fn Tunnel.run(self, wall: Contour, pressure: Positive) -> Run {
+  claim result.pressure == pressure
+  claim is_usable(result.regime)
+    == (pressure > @back_pressure
+      and pressure > @choking_pressure()
+      and pressure > @starting_pressure())
+
+  // Wherever a shock is placed, it's between the throat and the lip, and the pressure is unusable.
+  claim if result.regime is :shock_inside(shock) {
+    0.0 <= shock.x <= as_float(wall.lip().x) and not is_usable(result.regime)
+  }
+
+  if pressure <= @back_pressure { return Run { pressure, regime: :no_flow, mass_flow: 0.0 } }
+
+  if not (pressure > @choking_pressure()) {
+    exit_mach =
+      roots.bisect(0.0, 1.0, mach => pressure * @gas.pressure_ratio(mach) <= @back_pressure)
+    mass_flow = @mass_flow(pressure, exit_mach, @gas.area_ratio(@mach))
+    return Run { pressure, regime: :subsonic, mass_flow }
+  }
+
+  regime: Regime = if pressure > @starting_pressure() {
+    jet_regime(pressure / @matched_pressure())
+  } else {
+    :shock_inside(@find_shock(wall, pressure))
+  }
+
+  Run { pressure, regime, mass_flow: @mass_flow(pressure, 1.0, 1.0) }
+}
+
+// In kg/s, from the Mach number in a section and its area over the throat's.
+fn Tunnel.mass_flow(self, pressure: Positive, mach: F64, area_ratio: F64) -> F64 {
+  @gas.mass_flux(mach, pressure * 1000.0, @temperature) * @throat_area * area_ratio
+}
+
+// `ratio` is the exit pressure over the back pressure.
+fn jet_regime(ratio: F64) -> Regime {
+  if ratio < separation_ratio { return :may_separate }
+  if ratio.is_near(1.0, match_tolerance) { return :matched }
+  if ratio < 1.0 { :overexpanded } else { :underexpanded }
+}
+
+// A shock further downstream is stronger, and loses more pressure. It stands where it loses just
+// enough for the subsonic flow behind it to leave at the back pressure.
+fn Tunnel.find_shock(self, wall: Contour, pressure: Positive) -> Shock {
+  exit_area = @gas.area_ratio(@mach)
+  mach = roots.bisect(1.0, @mach, ahead => {
+    recovery = @gas.shock_recovery(ahead)
+    exit_mach = @gas.subsonic_mach(exit_area * recovery)
+    pressure * recovery * @gas.pressure_ratio(exit_mach) <= @back_pressure
+  })
+
+  // The net's exit area is a little off the exact one. Going by the share of the wall's whole rise
+  // makes the shock reach the lip at just the starting pressure.
+  length = as_float(wall.lip().x)
+  rise = wall.rise_at(length) * (@gas.area_ratio(mach) - 1.0) / (exit_area - 1.0)
+  Shock { x: roots.bisect(0.0, length, x => wall.rise_at(x) >= rise), mach }
+}
+
+// The supply can run the nozzle if there's such a pressure.
+pub fn lowest_usable(runs: [Run]) -> Positive? {
+  claim (result is none) == every run in runs { not is_usable(run.regime) }
+  claim if result is some(lowest) {
+    (any run in runs { run.pressure == lowest and is_usable(run.regime) }) and every run in runs {
+      if is_usable(run.regime) { lowest <= run.pressure }
+    }
+  }
+
+  runs.filter(run => is_usable(run.regime)).min_by(run => run.pressure)?.pressure
+}

@@ -1,0 +1,109 @@
+import ./nozzle { Design, Nozzle }
+
+fn bench(mach: AboveOne, fluid: Gas = gas.air) -> (Tunnel, Contour) {
+  tunnel = Tunnel {
+    gas: fluid,
+    mach,
+    throat_area: 2.5e-4,
+    temperature: 300.0,
+    back_pressure: 100.0,
+  }
+
+  (tunnel, Contour(Nozzle(Design { gas: fluid, mach, lines: 16 }), 10.0))
+}
+
+// Anderson, Modern Compressible Flow, has this nozzle, whose area ratio is 3.
+test "twice the back pressure puts the textbook's shock where the area ratio is 2.34" {
+  (tunnel, wall) = bench(2.6374)
+  :shock_inside(shock) = tunnel.run(wall, 200.0).regime else panic("there's no shock")
+  expect shock.mach.is_near(2.37, 0.01)
+  expect (1.0 + wall.rise_at(shock.x) / 5.0).is_near(2.34, 0.01)
+}
+
+// By the tables, a Mach 2 nozzle chokes at 110.04 kPa, starts at 173.9 and is matched at 782.4.
+test "a rising pressure goes through each regime in turn" {
+  (tunnel, wall) = bench(2.0)
+  expect tunnel.run(wall, each(50.0, 100.0)).regime is :no_flow
+  expect tunnel.run(wall, 110.0).regime is :subsonic
+  expect tunnel.run(wall, 110.1).regime is :shock_inside(_)
+  expect tunnel.run(wall, 173.8).regime is :shock_inside(_)
+  expect tunnel.run(wall, 174.0).regime is :may_separate
+  expect tunnel.run(wall, 312.0).regime is :may_separate
+  expect tunnel.run(wall, 314.0).regime is :overexpanded
+  expect tunnel.run(wall, 774.0).regime is :overexpanded
+  expect tunnel.run(wall, 782.4).regime is :matched
+  expect tunnel.run(wall, 791.0).regime is :underexpanded
+}
+
+test "a shock that stands right in the exit is still inside" {
+  (tunnel, wall) = bench(each(1.2, 2.0, 3.5))
+  pressure = tunnel.starting_pressure()
+  :shock_inside(shock) = tunnel.run(wall, pressure).regime else panic("there's no shock")
+  expect shock.x.is_near(as_float(wall.lip().x), 1e-6)
+  expect is_usable(tunnel.run(wall, pressure.nextafter(1e9)).regime)
+}
+
+test "the shock is born at the throat, with no jump in the mass flow" {
+  (tunnel, wall) = bench(2.0)
+  before = tunnel.run(wall, tunnel.choking_pressure())
+  after = tunnel.run(wall, tunnel.choking_pressure().nextafter(1e9))
+  expect before.regime is :subsonic
+  expect after.regime is :shock_inside(shock) and shock.x < 1e-6
+  expect before.mass_flow.is_near(after.mass_flow, 1e-12)
+}
+
+type Percent = Int where 1 <= it <= 99
+
+// Works forward from a shock to the supply pressure that holds it, by the conservation of mass,
+// momentum and energy alone. The supply's pressure and density are the units. Returns the area
+// ratio at the shock, and the supply pressure over the back pressure.
+fn model_shock(gamma: F64, shock_mach: F64, exit_mach: F64) -> (F64, F64) {
+  (density, speed) = model_expansion(gamma, shock_mach)
+  (sonic_density, sonic_speed) = model_expansion(gamma, 1.0)
+  (exit_density, exit_speed) = model_expansion(gamma, exit_mach)
+
+  speed_behind = sonic_speed * sonic_speed / speed
+  density_behind = density * speed / speed_behind
+  pressure_behind = density.pow(gamma) + density * speed * (speed - speed_behind)
+
+  var leaving_density = density_behind, leaving_temperature = 0.0
+  for _ in 0..500 {
+    leaving_speed = exit_density * exit_speed / leaving_density
+    leaving_temperature = 1.0 - (gamma - 1.0) / (2.0 * gamma) * leaving_speed * leaving_speed
+    warming = leaving_temperature * density_behind / pressure_behind
+    leaving_density = density_behind * warming.pow(1.0 / (gamma - 1.0))
+  }
+
+  (sonic_density * sonic_speed / (density * speed), 1.0 / (leaving_density * leaving_temperature))
+}
+
+// Returns the density and the speed.
+fn model_expansion(gamma: F64, mach: F64) -> (F64, F64) {
+  temperature = 2.0 / (2.0 + (gamma - 1.0) * mach * mach)
+  (temperature.pow(1.0 / (gamma - 1.0)), mach * (gamma * temperature).sqrt())
+}
+
+test "any shock that the conservation laws allow inside is found, and is unusable" (
+  speed: Percent,
+  stiffness: Percent,
+  depth: Percent,
+) {
+  gamma = 1.2 + F64(stiffness) * 0.005
+  exit_mach = 1.2 + F64(speed) * 0.02
+  shock_mach = 1.0 + (exit_mach - 1.0) * F64(depth) / 100.0
+  (area_ratio, pressure_ratio) = model_shock(gamma, shock_mach, exit_mach)
+
+  (tunnel, wall) = bench(exit_mach, Gas { ..gas.air, gamma })
+  regime = tunnel.run(wall, 100.0 * pressure_ratio).regime
+  :shock_inside(shock) = regime else panic("there's no shock")
+  expect not is_usable(regime)
+  expect shock.mach.is_near(shock_mach, 1e-6)
+  expect (1.0 + wall.rise_at(shock.x) / 5.0).is_near(area_ratio, area_ratio * 0.005)
+}
+
+test "the lowest usable pressure is found in any order" {
+  (tunnel, wall) = bench(2.0)
+  expect lowest_usable([900.0, 150.0, 400.0, 400.0].map(kpa => tunnel.run(wall, kpa))) == 400.0
+  expect lowest_usable([tunnel.run(wall, 150.0)]) is none
+  expect lowest_usable([]) is none
+}
