@@ -6,25 +6,39 @@ import ./gas { AboveOne, Gas, Positive }
 import ./net { Flaw }
 import ./nozzle { Design, LineCount, Nozzle, TooCoarse }
 import ./refusals
+import ./report
+import ./supply { Tunnel }
 
-// Shapes a flat supersonic nozzle, and writes its cutting coordinates.
+type Pressures = List<Positive> where it.size > 0
+
+// Shapes a flat supersonic nozzle, writes its cutting coordinates, and says which supply pressures
+// can run it. Pressures are absolute, not gauge. The gas is air unless you say otherwise.
 data Options {
-  mach: AboveOne,                   // the Mach number at the exit
-  throat_height: Positive,          // the gap between the two shaped walls at the throat
-  out: cli.File,                    // where to write the coordinates, as CSV
-  gamma: AboveOne = 1.4,            // the gas's ratio of specific heats
-  gas_constant: Positive = 287.05,  // its specific gas constant, in J/(kg K)
-  lines: LineCount = 100,           // how many characteristics to send toward the wall
+  mach: AboveOne,                     // the Mach number at the exit
+  throat_height: Positive,            // the gap between the two shaped walls at the throat
+  width: Positive,                    // the gap between the flat side plates
+  out: cli.File,                      // where to write the coordinates, as CSV
+  pressures: Pressures,               // each supply pressure to try
+  back_pressure: Positive = 101.325,  // the pressure that the nozzle blows into
+  temperature: Positive = 293.15,     // the supply's temperature
+  gamma: AboveOne = 1.4,              // the gas's ratio of specific heats
+  gas_constant: Positive = 287.05,    // its specific gas constant, in J/(kg K)
+  lines: LineCount = 100,             // how many characteristics to send toward the wall
 }
 
 Options is cli.Cli {
   mach as "--mach M",
   throat_height as "--throat-height MM",
+  width as "--width MM",
   out as "-o --out FILE",
+  pressures as "SUPPLY_KPA",
+  back_pressure as "--back-pressure KPA",
+  temperature as "--temperature KELVIN",
   gamma as "--gamma RATIO",
   gas_constant as "--gas-constant R"
 }
 
+const exit_supply_too_weak: u8 = 1
 const exit_rejected: u8 = 3
 const exit_not_written: u8 = 4
 
@@ -32,8 +46,19 @@ fn run(options: Options) -> u8 {
   fluid = Gas { gamma: options.gamma, constant: options.gas_constant }
   shape = Nozzle(Design { gas: fluid, mach: options.mach, lines: options.lines })
   wall = Contour(shape, options.throat_height)
+  tunnel = Tunnel {
+    gas: fluid,
+    mach: options.mach,
+    throat_area: options.throat_height * options.width / 1e6,
+    temperature: options.temperature,
+    back_pressure: options.back_pressure,
+  }
+
+  runs = options.pressures.map(pressure => tunnel.run(wall, pressure))
+
   save_contour(options.out.path(), wall)
-  0
+  io.with_stdout(add => add(report.text(shape, wall, tunnel, runs)))
+  if supply.lowest_usable(runs) is none { exit_supply_too_weak } else { 0 }
 }
 
 // A Contour can only be made from a net that passed its checks, so no other net's is ever saved.
@@ -52,7 +77,7 @@ fn main() -> u8 {
       Flaw(flaw) => stop(exit_rejected, refusals.for_flaw(flaw))
       TooCoarse(sign) => stop(exit_rejected, refusals.for_coarse_net(sign))
       Uncuttable(reason) => stop(exit_rejected, refusals.for_contour(reason))
-      io.Error(reason) => stop(exit_not_written, "the coordinates weren't written: {reason}")
+      io.Error(reason) => stop(exit_not_written, "the output wasn't written: {reason}")
     }
   }
 }

@@ -4,7 +4,7 @@ import server/scenarios {
 }
 
 // The options that most cases share.
-const bench = "--throat-height 10 --lines 5 --out wall.csv"
+const bench = "--throat-height 10 --width 25 --lines 5 --out wall.csv 800"
 
 fn with_tool(scene: fn()) {
   scenarios.run(main, autostart: false, files: [("wall.csv", "an earlier design\n")], scene)
@@ -23,6 +23,58 @@ test "the coordinates are written" with scenarios {
       24.129078,8.428137,5
 
       """
+  })
+}
+
+test "each pressure gets a row, in the order given" with scenarios {
+  expected = """
+    Flat nozzle for Mach 2, from 5 characteristics
+      length             24.13 mm
+      exit height        16.86 mm (0.111% from the exact area)
+      steepest wall      13.19 degrees
+      exit temperature   162.9 K
+
+    Supply pressures for a back pressure of 101.325 kPa, all absolute
+      throat chokes at   111.5 kPa
+      shock leaves above 176.2 kPa
+      jet is matched at  792.8 kPa
+
+     kPa     kg/s  verdict   flow
+     800   0.4721  usable    matched, with no shock
+      90        0  UNUSABLE  none, as it isn't above the back pressure
+     105  0.03964  UNUSABLE  subsonic throughout
+     150  0.08852  UNUSABLE  shock inside at x = 11.01 mm, Mach 1.831
+     200   0.1180  usable    strong shocks at the lip; an open jet may separate
+     500   0.2951  usable    oblique shocks outside the exit
+    1000   0.5901  usable    expands further outside the exit
+
+    Yes, the supply can run this nozzle. Its lowest usable pressure is 200 kPa.
+
+    """
+  with_tool(() => {
+    expect run_command("{bench} --mach 2 90 105 150 200 500 1000")
+      == CommandResult { stdout: expected }
+  })
+}
+
+test "a supply that's too weak exits with 1, and still gets its coordinates" with scenarios {
+  with_tool(() => {
+    result = run_command("--mach 2 --throat-height 10 --width 25 --lines 5 -o wall.csv 150 176.1")
+    expect result.exit_code == 1
+    expect result.stdout.ends_with(
+      "No, the supply can't run this nozzle, which needs more than 176.2 kPa.\n"
+    )
+    expect read_file("wall.csv") is some(text) and text.starts_with("x_mm")
+  })
+}
+
+test "the gas, its temperature and the back pressure are all used" with scenarios {
+  helium = "--gamma 1.6666666667 --gas-constant 2077 --temperature 300 --back-pressure 25"
+  with_tool(() => {
+    result = run_command("{bench} --mach 3 --lines 20 {helium}")
+    expect result.stdout.contains("exit height        30.01 mm")
+    expect result.stdout.contains("exit temperature   75.00 K")
+    expect result.stdout.contains("800  0.1840  usable   matched")
   })
 }
 
@@ -47,6 +99,10 @@ test "a number out of range is refused by its option's name" with scenarios {
     ("--gamma", "1"),
     ("--throat-height", "0"),
     ("--throat-height", "1e999"),
+    ("--width", "-25"),
+    ("--back-pressure", "0"),
+    ("--temperature", "-20"),
+    ("--gas-constant", "0"),
     ("--lines", "1"),
     ("--lines", "1001"),
   )
@@ -60,7 +116,7 @@ test "a file that can't be written is reported" with scenarios {
   with_tool(() => {
     expect run_command("{bench} --mach 2 --out missing/wall.csv") == CommandResult {
       exit_code: 4,
-      stderr: "nozzle: the coordinates weren't written: \"missing/wall.csv\": no such file or folder\n",
+      stderr: "nozzle: the output wasn't written: \"missing/wall.csv\": no such file or folder\n",
     }
   })
 }

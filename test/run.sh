@@ -18,10 +18,10 @@ expect_text() {
   grep -qF -- "$2" "$1" || { echo "expected '$2' in $1, but got: $(cat "$1")"; exit 1; }
 }
 
-expect_exit 0 "$PROGRAM" --mach 2 --throat-height 10 --out wall.csv
+expect_exit 0 "$PROGRAM" --mach 2 --throat-height 10 --width 25 --out wall.csv 800
 expect_text wall.csv 0.000000,5.000000,
 
-expect_exit 3 "$PROGRAM" --mach 15 --lines 5 --throat-height 10 --out rejected.csv
+expect_exit 3 "$PROGRAM" --mach 15 --lines 5 --throat-height 10 --width 25 --out rejected.csv 800
 test ! -e rejected.csv
 
 expect_exit 0 "$PROGRAM" --help

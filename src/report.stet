@@ -1,0 +1,90 @@
+// The report that's printed: the nozzle, a row for each supply pressure, and the verdict.
+import unicode
+import ./contour { Contour, as_float }
+import ./nozzle { Nozzle }
+import ./supply { Regime, Run, Tunnel, is_usable }
+
+pub fn text(shape: Nozzle, wall: Contour, tunnel: Tunnel, runs: [Run]) -> Text {
+  "{summary(shape, wall, tunnel)}\n{pressure_table(runs)}\n{verdict(tunnel, runs)}\n"
+}
+
+fn summary(shape: Nozzle, wall: Contour, tunnel: Tunnel) -> Text {
+  area_error = (shape.area_error.abs() * 100.0).to_fixed(3)
+  exit_temperature = tunnel.temperature * tunnel.gas.temperature_ratio(tunnel.mach)
+  """
+    Flat nozzle for Mach {tunnel.mach}, from {shape.design.lines} characteristics
+      length             {figure(as_float(wall.lip().x))} mm
+      exit height        {figure(2.0 * as_float(wall.lip().y))} mm ({area_error}% from the exact area)
+      steepest wall      {figure(shape.steepest_angle.to_degrees())} degrees
+      exit temperature   {figure(exit_temperature)} K
+
+    Supply pressures for a back pressure of {tunnel.back_pressure} kPa, all absolute
+      throat chokes at   {figure(tunnel.choking_pressure())} kPa
+      shock leaves above {rounded_up(tunnel.starting_pressure())} kPa
+      jet is matched at  {figure(tunnel.matched_pressure())} kPa
+
+    """
+}
+
+fn pressure_table(runs: [Run]) -> Text {
+  var rows: List<List<Text>> = [["kPa", "kg/s", "verdict", "flow"]]
+  for run in runs { rows.push(row(run)) }
+  unicode.format_table(rows, [:right, :right])
+}
+
+fn row(run: Run) -> List<Text> {
+  claim result.size == 4 and (result[2] == "usable") == is_usable(run.regime)
+  claim if run.regime is :shock_inside(_) { result[2] == "UNUSABLE" }
+
+  mark = if is_usable(run.regime) { "usable" } else { "UNUSABLE" }
+  ["{run.pressure}", figure(run.mass_flow), mark, describe(run.regime)]
+}
+
+fn describe(regime: Regime) -> Text {
+  match regime {
+    :no_flow => "none, as it isn't above the back pressure"
+    :subsonic => "subsonic throughout"
+    :shock_inside(shock) => "shock inside at x = {figure(shock.x)} mm, Mach {figure(shock.mach)}"
+    :may_separate => "strong shocks at the lip; an open jet may separate"
+    :overexpanded => "oblique shocks outside the exit"
+    :matched => "matched, with no shock"
+    :underexpanded => "expands further outside the exit"
+  }
+}
+
+fn verdict(tunnel: Tunnel, runs: [Run]) -> Text {
+  claim result.starts_with("Yes") == any run in runs { is_usable(run.regime) }
+
+  if supply.lowest_usable(runs) is some(pressure) {
+    return "Yes, the supply can run this nozzle. Its lowest usable pressure is {pressure} kPa."
+  }
+
+  needed = rounded_up(tunnel.starting_pressure())
+  "No, the supply can't run this nozzle, which needs more than {needed} kPa."
+}
+
+// How many decimal places show four significant digits.
+fn places(value: F64) -> Int {
+  if value == 0.0 { 0 } else { (3.0 - value.log10().floor()).to_int_clamped(0, 100) }
+}
+
+fn figure(value: F64) -> Text { value.to_fixed(places(value)) }
+
+// A threshold is rounded up, so that any pressure above the printed one does clear it.
+fn rounded_up(value: F64) -> Text {
+  scale = 10.0.powi(places(value))
+  figure((value * scale).ceil() / scale)
+}
+
+test figure {
+  0.0        => "0"
+  0.00123456 => "0.001235"
+  17.0       => "17.00"
+  123456.7   => "123457"
+}
+
+test rounded_up {
+  176.11 => "176.2"
+  176.0  => "176.0"
+  999.91 => "1000"
+}
