@@ -27,6 +27,12 @@ pub spec fn opens_downstream(points: [WallPoint]) -> Bool {
   }
 }
 
+const arc_steps = 50
+
+// An arc's point that's closer than this to a neighbor is left out, since rounding would show as a
+// kink in a spline through them.
+const arc_gap: Millimeters = 0.002
+
 pub type Uncuttable = too_large | too_small | narrows
 
 pub fn Contour.new(shape: Nozzle, throat_height: Positive) -> Contour {
@@ -45,12 +51,35 @@ pub fn Contour.new(shape: Nozzle, throat_height: Positive) -> Contour {
 
   half_height = full_size(1.0, throat_height) else fail Uncuttable.too_large
   var points: List<WallPoint> = [WallPoint { x: 0, y: half_height, characteristic: none }]
+  arc = throat_arc(shape, throat_height)
   for at, line in shape.net.toward_wall {
-    points.push(wall_point(end_of(line), throat_height, at + 1))
+    end = wall_point(end_of(line), throat_height, at + 1)
+    for point in arc {
+      if point.x - points[points.size - 1].x >= arc_gap and end.x - point.x >= arc_gap {
+        points.push(point)
+      }
+    }
+
+    points.push(end)
   }
 
   check_order(points)
   Contour { points }
+}
+
+// Few characteristics end on the throat's arc, so it gets points of its own.
+fn throat_arc(shape: Nozzle, throat_height: Positive) -> List<WallPoint> {
+  claim if succeeds {
+    every point in result { point.characteristic is none }
+  }
+
+  var arc = List<WallPoint>()
+  for step in 1..=arc_steps {
+    angle = shape.steepest_angle * F64(step) / F64(arc_steps)
+    arc.push(wall_point(shape.design.arc_point(angle), throat_height, none))
+  }
+
+  arc
 }
 
 spec fn is_at_its_end(point: WallPoint, shape: Nozzle, throat_height: Positive) -> Bool {

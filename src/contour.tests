@@ -1,5 +1,5 @@
 fn mach_two(lines: nozzle.LineCount) -> Nozzle {
-  Nozzle(nozzle.Design { gas: gas.air, mach: 2.0, lines })
+  Nozzle(nozzle.Design { gas: gas.air, mach: 2.0, throat_radius: 4.0, lines })
 }
 
 test "the file runs from the throat to the lip, in millimeters" {
@@ -23,4 +23,14 @@ test "a wall that narrows is refused" {
     WallPoint { x: 1, y: 4.999999, characteristic: 1 },
   ]
   expect check_order(points) fails :narrows
+}
+
+test "the throat's arc is cut in small steps, even from a coarse net" {
+  shape = mach_two(5)
+  arc_end = 20.0 * shape.steepest_angle.sin()
+  contour = Contour(shape, 10.0)
+  for step in 0..=200 {
+    x = arc_end * F64(step) / 200.0
+    expect x.hypot(20.0 - contour.rise_at(x)).is_near(20.0, 1e-4)
+  }
 }

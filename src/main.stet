@@ -9,6 +9,7 @@ import ./refusals
 import ./report
 import ./supply { Tunnel }
 
+type Radius = F64 where 0.0 <= it <= 1e30, "has to be from 0 to 1e30"
 type Pressures = List<Positive> where it.size > 0
 
 // Shapes a flat supersonic nozzle, writes its cutting coordinates, and says which supply pressures
@@ -19,6 +20,7 @@ data Options {
   width: Positive,                    // the gap between the flat side plates
   out: cli.File,                      // where to write the coordinates, as CSV
   pressures: Pressures,               // each supply pressure to try
+  throat_radius: Radius?,             // 0 for a sharp corner (twice the throat's height by default)
   back_pressure: Positive = 101.325,  // the pressure that the nozzle blows into
   temperature: Positive = 293.15,     // the supply's temperature
   gamma: AboveOne = 1.4,              // the gas's ratio of specific heats
@@ -32,6 +34,7 @@ Options is cli.Cli {
   width as "--width MM",
   out as "-o --out FILE",
   pressures as "SUPPLY_KPA",
+  throat_radius as "--throat-radius MM",
   back_pressure as "--back-pressure KPA",
   temperature as "--temperature KELVIN",
   gamma as "--gamma RATIO",
@@ -44,7 +47,14 @@ const exit_not_written: u8 = 4
 
 fn run(options: Options) -> u8 {
   fluid = Gas { gamma: options.gamma, constant: options.gas_constant }
-  shape = Nozzle(Design { gas: fluid, mach: options.mach, lines: options.lines })
+  radius = options.throat_radius else (2.0 * options.throat_height)
+  shape = Nozzle(Design {
+    gas: fluid,
+    mach: options.mach,
+    throat_radius: radius / (options.throat_height / 2.0),
+    lines: options.lines,
+  })
+
   wall = Contour(shape, options.throat_height)
   tunnel = Tunnel {
     gas: fluid,

@@ -1,10 +1,11 @@
 // These tests run the real main on a simulated machine.
+import csv
 import server/scenarios {
   CommandResult, check_all_or_nothing, check_concurrent, read_file, run_command,
 }
 
 // The options that most cases share.
-const bench = "--throat-height 10 --width 25 --lines 5 --out wall.csv 800"
+const bench = "--throat-height 10 --throat-radius 0 --width 25 --lines 5 --out wall.csv 800"
 
 fn with_tool(scene: fn()) {
   scenarios.run(main, autostart: false, files: [("wall.csv", "an earlier design\n")], scene)
@@ -23,6 +24,20 @@ test "the coordinates are written" with scenarios {
       24.129078,8.428137,5
 
       """
+  })
+}
+
+test "the throat's radius is twice its height unless it's given" with scenarios {
+  with_tool(() => {
+    expect run_command("{bench} --mach 2 --throat-radius 20").exit_code == 0
+    expect run_command(
+      "--mach 2 --throat-height 10 --width 25 --lines 5 -o usual.csv 800"
+    ).exit_code == 0
+    text = read_file("usual.csv") else panic("it wasn't written")
+    expect read_file("wall.csv") == text
+
+    point = csv.decode<contour.WallPoint>(text, ',')[40]
+    expect contour.as_float(point.x).hypot(contour.as_float(point.y) - 25.0).is_near(20.0, 1e-5)
   })
 }
 
@@ -82,6 +97,7 @@ test "a rejected design leaves the file alone" with scenarios {
   (arguments, message) = each(
     ("--mach 15", "the net is rejected, because characteristic 1 toward the wall doesn't run"),
     ("--mach 5", "the net is too coarse, because its exit area is off by 12.17%."),
+    ("--mach 2 --throat-radius 5000", "the net is too coarse for so long a throat."),
     ("--mach 2 --throat-height 1e-7", "two wall points are less than 0.000001 mm apart."),
   )
   with_tool(() => {
@@ -99,6 +115,7 @@ test "a number out of range is refused by its option's name" with scenarios {
     ("--gamma", "1"),
     ("--throat-height", "0"),
     ("--throat-height", "1e999"),
+    ("--throat-radius", "-1"),
     ("--width", "-25"),
     ("--back-pressure", "0"),
     ("--temperature", "-20"),

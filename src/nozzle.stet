@@ -6,11 +6,14 @@
 import ./gas { AboveOne, Gas }
 import ./geometry { Line, Point, meet }
 import ./net { Net }
+import ./roots
+
+part throat
 
 // Checking every pair of lines takes time in proportion to the cube of their number.
 pub type LineCount = Int where 2 <= it <= 1000
 
-pub data Design { gas: Gas, mach: AboveOne, lines: LineCount }
+pub data Design { gas: Gas, mach: AboveOne, throat_radius: F64, lines: LineCount }
 
 pub type Nozzle {
   pub readonly design: Design,
@@ -24,7 +27,7 @@ pub type Nozzle {
 // The net never uses the conservation of mass, so the area of its exit is a test of all of it.
 pub const max_area_error = 0.01
 
-pub type TooCoarse = wrong_exit_area(error: F64)
+pub type TooCoarse = wrong_exit_area(error: F64) | gap_in_arc
 
 // The flow's state, as the two quantities that characteristics carry unchanged.
 type Flow {
@@ -62,7 +65,6 @@ fn Wave.advance(edit self, node: Node) {
 
 fn Wave.ending_at(self, end: Point) -> Line { @trail + [@tip.point, end] }
 
-const throat = Point { x: 0.0, y: 1.0 }
 const throat_center = Point { x: 0.0, y: 0.0 }
 
 // The Prandtl-Meyer angle where this line reaches the axis. Even steps in the cotangent of the
@@ -110,12 +112,25 @@ fn cancel(wall: Node, wave: Node) -> Node {
 
 pub fn Nozzle.new(design: Design) -> Nozzle {
   var toward_axis = List<Line>(), toward_wall = List<Line>(), rising = List<Wave>()
-  var wall = Node { point: throat, flow: Flow(design.gas, 0.0, 0.0) }
-  for sent in 0..design.lines {
-    wall.flow = Flow(design.gas, design.turn_on_axis(sent + 1), 0.0)
+
+  // No wave has come back when the first one leaves, so the wall has done all of the turning.
+  first_flow = Flow(design.gas, design.turn_on_axis(1), 0.0)
+  var wall = Node { point: design.arc_point(first_flow.direction()), flow: first_flow }
+  toward_axis.push(descend(design.gas, wall, edit rising))
+
+  for sent in 1..design.lines {
+    turn = design.turn_on_axis(sent + 1)
+    while rising.size > 0 and design.landing(wall, rising[0].tip, turn) is some(landed) {
+      wall = landed
+      toward_wall.push(rising.remove(0).ending_at(wall.point))
+    }
+
+    next = rising.first() else fail TooCoarse.gap_in_arc
+    wall = design.launch(wall, next.tip, turn)
     toward_axis.push(descend(design.gas, wall, edit rising))
   }
 
+  // The axis has reached the target speed, so the rest of the wall only straightens the flow.
   steepest_angle = wall.flow.direction()
   for wave in rising {
     wall = cancel(wall, wave.tip)

@@ -1,4 +1,6 @@
-fn in_air(mach: AboveOne, lines: LineCount) -> Design { Design { gas: gas.air, mach, lines } }
+fn in_air(mach: AboveOne, lines: LineCount) -> Design {
+  Design { gas: gas.air, mach, throat_radius: 0.0, lines }
+}
 
 fn Nozzle.lip(self) -> Point { net.end_of(@net.toward_wall[@design.lines - 1]) }
 
@@ -28,4 +30,29 @@ test "twice the lines leave a quarter of the error" {
 
 test "a net that misses the exit's area is rejected" {
   expect Nozzle(in_air(5.0, 7)) fails TooCoarse.wrong_exit_area(_)
+}
+
+test "waves that reach a rounded throat end on its circle" {
+  (radius, landed) = each((2.0, 2), (4.0, 8), (20.0, 20))
+  nozzle = Nozzle(Design { ..in_air(2.4, 40), throat_radius: radius })
+  arc_end = radius * nozzle.steepest_angle.sin()
+  on_arc = nozzle.net.toward_wall.map(line => net.end_of(line)).filter(end => end.x < arc_end)
+  expect on_arc.size == landed
+  for end in on_arc {
+    expect end.x.hypot(end.y - 1.0 - radius).is_near(radius, 1e-12)
+  }
+
+  // Their reflections do some of the expanding, so the wall turns less than a corner has to.
+  expect nozzle.steepest_angle.to_degrees() < 18.373
+  expect nozzle.lip().y.is_near(2.403, 5e-4)
+}
+
+test "a tiny radius gives the sharp corner's nozzle" {
+  sharp = Nozzle(in_air(2.4, 20))
+  rounded = Nozzle(Design { ..sharp.design, throat_radius: 1e-6 })
+  expect rounded.lip().x.is_near(sharp.lip().x, 1e-5)
+}
+
+test "an arc too long for its lines is rejected" {
+  expect Nozzle(Design { ..in_air(2.4, 7), throat_radius: 1000.0 }) fails TooCoarse.gap_in_arc
 }

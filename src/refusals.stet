@@ -23,6 +23,8 @@ pub fn for_coarse_net(sign: TooCoarse) -> Text {
       percent = (error.abs() * 100.0).to_fixed(2)
       "the net is too coarse, because its exit area is off by {percent}%. {advice}"
     }
+    :gap_in_arc =>
+      "the net is too coarse for so long a throat. Try more --lines or a smaller --throat-radius."
   }
 }
 

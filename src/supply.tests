@@ -9,7 +9,7 @@ fn bench(mach: AboveOne, fluid: Gas = gas.air) -> (Tunnel, Contour) {
     back_pressure: 100.0,
   }
 
-  (tunnel, Contour(Nozzle(Design { gas: fluid, mach, lines: 16 }), 10.0))
+  (tunnel, Contour(Nozzle(Design { gas: fluid, mach, throat_radius: 0.0, lines: 16 }), 10.0))
 }
 
 // Anderson, Modern Compressible Flow, has this nozzle, whose area ratio is 3.
