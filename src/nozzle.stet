@@ -119,8 +119,12 @@ pub fn Nozzle.new(design: Design) -> Nozzle {
   toward_axis.push(descend(design.gas, wall, edit rising))
 
   for sent in 1..design.lines {
+    invariant toward_axis.size == sent and toward_wall.size + rising.size == sent
+
     turn = design.turn_on_axis(sent + 1)
     while rising.size > 0 and design.landing(wall, rising[0].tip, turn) is some(landed) {
+      invariant toward_wall.size + rising.size == sent
+
       wall = landed
       toward_wall.push(rising.remove(0).ending_at(wall.point))
     }
