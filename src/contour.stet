@@ -27,7 +27,7 @@ pub spec fn opens_downstream(points: [WallPoint]) -> Bool {
   }
 }
 
-const arc_steps = 50
+const arc_steps = 100
 
 // An arc's point that's closer than this to a neighbor is left out, since rounding would show as a
 // kink in a spline through them.

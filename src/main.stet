@@ -25,7 +25,7 @@ data Options {
   temperature: Positive = 293.15,     // the supply's temperature
   gamma: AboveOne = 1.4,              // the gas's ratio of specific heats
   gas_constant: Positive = 287.05,    // its specific gas constant, in J/(kg K)
-  lines: LineCount = 100,             // how many characteristics to send toward the wall
+  lines: LineCount = 200,             // how many characteristics to send toward the wall
 }
 
 Options is cli.Cli {
