@@ -95,6 +95,10 @@ test "the gas, its temperature and the back pressure are all used" with scenario
 
 test "a rejected design leaves the file alone" with scenarios {
   (arguments, message) = each(
+    (
+      "--mach 81226988.86008777 --gamma 1.00000000000009 --lines 2",
+      "the net is rejected, because characteristics 1 and 2 toward the axis cross.",
+    ),
     ("--mach 15", "the net is rejected, because characteristic 1 toward the wall doesn't run"),
     ("--mach 5", "the net is too coarse, because its exit area is off by 12.17%."),
     ("--mach 2 --throat-radius 5000", "the net is too coarse for so long a throat."),
@@ -144,4 +148,28 @@ test "whatever fails, half a wall is never left to be cut" with scenarios {
 
 test "two runs at once don't mix their walls" with scenarios {
   with_tool(() => check_concurrent("{bench} --mach 2", "{bench} --mach 1.5"))
+}
+
+type Exponent = Int where -29 <= it <= 29
+type Excess = Int where -15 <= it <= 29
+
+test "absurd numbers give a refusal or a report of real numbers" (
+  mach: Excess,
+  gamma: Excess,
+  size: Exponent,
+  radius: Exponent,
+  heat: Exponent,
+  back: Exponent,
+  pressure: Exponent,
+) with scenarios {
+  gas_options = "--gamma {1.0 + 10.0.powi(gamma)} --temperature 1e{heat} --gas-constant 1e{heat}"
+  sizes = "--throat-height 1e{size} --throat-radius 1e{radius}"
+  pressures = "--back-pressure 1e{back} 1e{pressure}"
+  with_tool(() => {
+    result = run_command("{bench} --mach {1.0 + 10.0.powi(mach)} {gas_options} {sizes} {pressures}")
+    expect result.exit_code is 0 | 1 | 3
+    expect result.stdout.contains("Yes, the supply") == (result.exit_code == 0)
+    expect (read_file("wall.csv") == "an earlier design\n") == (result.exit_code == 3)
+    expect not result.stdout.contains("NaN") and not result.stdout.contains("Infinity")
+  })
 }

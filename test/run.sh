@@ -21,6 +21,18 @@ expect_text() {
 expect_exit 0 "$PROGRAM" --mach 2 --throat-height 10 --width 25 --out wall.csv 800
 expect_text wall.csv 0.000000,5.000000,
 
+expect_exit 1 "$PROGRAM" --mach 2 --throat-height 10 --width 25 --out wall.csv 150
+expect_text out 'UNUSABLE  shock inside'
+
+# The largest net. Its file names each characteristic once, in order, and always moves downstream.
+expect_exit 0 "$PROGRAM" --mach 5 --lines 1000 --throat-height 2 --width 25 --out fine.csv 3000
+awk -F, '
+  NR > 2 && ($1 <= x || $2 < y) { wrong = 1 }
+  NR > 1 && $3 != "" && $3 != ++named { wrong = 1 }
+  { x = $1; y = $2 }
+  END { exit (wrong || named != 1000 || y < 24.999 || y > 25.001) }
+' fine.csv
+
 expect_exit 3 "$PROGRAM" --mach 15 --lines 5 --throat-height 10 --width 25 --out rejected.csv 800
 test ! -e rejected.csv
 
