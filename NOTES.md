@@ -17,3 +17,17 @@
 4. I never get coordinates from a net whose lines of the same family cross.
 5. A pressure that leaves a shock inside the nozzle is marked unusable.
 6. I'm told that my supply can run the nozzle exactly when one of its pressures is usable.
+
+## Other rules
+- A shock that stands exactly in the exit counts as inside.
+- A pressure that gives no flow, or only subsonic flow, is unusable too.
+- A jet is called matched when its pressure is within 1% of the back pressure.
+- The printed pressure at which the shock leaves is rounded up, so anything above it is usable.
+- Pressures are reported in the order given, repeats included.
+- The coordinates are written even if no pressure is usable, and replace any file of that name.
+- A rejected design prints no report, and leaves the file as it was.
+- A net is too coarse, and is rejected, if every wave gets back to the throat's arc before the next
+  one leaves it.
+- Coordinates are rounded to 0.000001 mm. A design is rejected if two wall points would merge.
+- Sizes, pressures, the temperature and the gas constant are from 1e-30 to 1e30, so that the
+  arithmetic can't overflow.
