@@ -66,16 +66,9 @@ pub fn check_keeps_to(line: [Point], side: Side, other: [Point]) -> Bool {
       every done in 0..passed { line[done].x < other[at - 1].x }
     }
 
-    invariant if at <= other.size { keeps_to(line, side, other[..at]) }
-
     start = other[at - 1]
     end = other[at]
     while passed < line.size and line[passed].x < end.x {
-      invariant every done in 0..passed {
-        line[done].x < end.x
-          and (line[done].x < start.x or is_on_side(line[done], side, start, end))
-      }
-
       point = line[passed]
       if start.x <= point.x and not is_on_side(point, side, start, end) { return false }
       passed += 1

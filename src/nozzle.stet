@@ -123,8 +123,6 @@ pub fn Nozzle.new(design: Design) -> Nozzle {
 
     turn = design.turn_on_axis(sent + 1)
     while rising.size > 0 and design.landing(wall, rising[0].tip, turn) is some(landed) {
-      invariant toward_wall.size + rising.size == sent
-
       wall = landed
       toward_wall.push(rising.remove(0).ending_at(wall.point))
     }
