@@ -48,6 +48,21 @@ They're the upper wall, with x from the throat and y from the center line. Mirro
 one. The last column names the characteristic that ends at that point, and is empty for the points
 that only trace the throat's arc. Cut a smooth curve through the points, and add your own tool offset.
 
+## How many lines
+How even the flow is depends on `--lines`, and on how the points are joined. An exit area that's
+right doesn't show that it's even. These are the worst errors at the exit, in Mach number and in
+direction, for air and the default throat:
+
+| `--mach` | `--lines` | Cut as a smooth curve | Cut straight from point to point |
+|-|-|-|-|
+| 1.5 | 2 | 1.8%, 0.53° | 6.3%, 2.51° |
+| 2 | 5 | 0.3%, 0.22° | 3.5%, 2.64° |
+| 3 | 10 | 0.3%, 0.16° | 2.2%, 1.87° |
+| 3 | 20 | 0.1%, 0.04° | 1.6%, 0.76° |
+| 3 | 50 | under 0.1%, 0.01° | 0.4%, 0.25° |
+
+A sharp throat can be worse. Use at least 50 lines for a smooth cut, and 200 for a straight one.
+
 ## What the model leaves out
 - The flow is inviscid, and sonic right across the throat. Add your own contraction upstream, and
   your own allowance for the boundary layer.
@@ -73,9 +88,14 @@ that only trace the throat's arc. Cut a smooth curve through the points, and add
 - The net's exit area is within 1% of the exact one. Working out that error is only tested.
 
 **Only tested**
-- That the flow leaves even and parallel. A separate Euler solver blows through six contours, from
-  Mach 1.5 to 4. Across the exit, the flow is within 0.1 degree of the axis, and within 0.5% of the
-  target Mach number, or 1% behind a sharp corner.
+- That the flow leaves even and parallel, by a separate Euler solver that blows through the wall.
+  - With 200 lines, cut straight: eight contours from Mach 1.5 to 8. Across the exit, the flow is
+    within 0.1 degree of the axis, and within 0.5% of the target Mach number, or 1% behind a sharp
+    corner.
+  - With 50 lines, cut smooth: eight contours from Mach 1.1 to 5, within 0.1 degree and 0.2%. That
+    Mach number, like those under "How many lines", leaves out the tenth of the exit by the wall,
+    where the solver's own losses gather.
+  - Nothing is marched above Mach 8, or above Mach 3 behind a sharp corner.
 - The gas relations, against published tables, and the shock's position, against a model built on
   the conservation laws.
 - That ordinary designs are accepted, the scaling to millimeters, the text of the file and the

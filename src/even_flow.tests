@@ -3,6 +3,7 @@
 // would show any wave or shock that the wall left in the flow.
 import ./contour { Contour, as_float }
 import ./gas { Gas }
+import ./geometry { Line, Point }
 import ./nozzle { Design, Nozzle }
 
 // With fewer cells, the march itself loses enough pressure along the wall to show at Mach 4.
@@ -106,7 +107,41 @@ fn step(edit cells: List<Flux>, gamma: F64, height: F64, slope: F64, run: F64) {
   }
 }
 
-fn exit_flow(wall: Contour, gamma: F64) -> List<State> {
+// The wall as it's cut in straight pieces from each point to the next.
+fn straight_cut(design: Design) -> Line {
+  Contour(Nozzle(design), 10.0).points
+    .map(point => Point { x: as_float(point.x), y: as_float(point.y) })
+}
+
+// The wall as it's cut along a cubic spline through the points, which leaves the lip level.
+fn smooth_cut(design: Design) -> Line {
+  points = straight_cut(design)
+  runs = List.filled_by(points.size - 1, at => points[at + 1].x - points[at].x)
+  chords = List.filled_by(runs.size, at => (points[at + 1].y - points[at].y) / runs[at])
+  var slopes = List.filled(points.size, 0.0)
+  for at in 1..runs.size {
+    slopes[at] = (chords[at - 1] * runs[at] + chords[at] * runs[at - 1]) / (runs[at - 1] + runs[at])
+  }
+
+  slopes[0] = 2.0 * chords[0] - slopes[1]
+
+  var wall: Line = [points[0]]
+  for at, chord in chords {
+    for piece in 1..=20 {
+      share = F64(piece) / 20.0
+      bulge = (slopes[at] - chord) * (1.0 - share) - (slopes[at + 1] - chord) * share
+      run = share * runs[at]
+      wall.push(Point {
+        x: points[at].x + run,
+        y: points[at].y + run * (chord + (1.0 - share) * bulge),
+      })
+    }
+  }
+
+  wall
+}
+
+fn exit_flow(wall: Line, gamma: F64) -> List<State> {
   temperature = 2.0 / (2.0 + (gamma - 1.0) * throat_mach * throat_mach)
   density = temperature.pow(1.0 / (gamma - 1.0))
   u = throat_mach * (gamma * temperature).sqrt()
@@ -115,12 +150,12 @@ fn exit_flow(wall: Contour, gamma: F64) -> List<State> {
     State { density, u, v: 0.0, pressure: density * temperature }.flux(1.0, 0.0),
   )
 
-  for at in 1..wall.points.size {
-    (start, end) = (wall.points[at - 1], wall.points[at])
-    slope = as_float(end.y - start.y) / as_float(end.x - start.x)
-    var left = as_float(end.x - start.x)
+  for at in 1..wall.size {
+    (start, end) = (wall[at - 1], wall[at])
+    slope = (end.y - start.y) / (end.x - start.x)
+    var left = end.x - start.x
     while left > 0.0 {
-      height = as_float(end.y) - slope * left
+      height = end.y - slope * left
       var run = left
       for cell in cells {
         run = min(run, 0.5 * height / F64(cell_count) / state_of(cell, gamma).spread(gamma, 0.0))
@@ -134,16 +169,23 @@ fn exit_flow(wall: Contour, gamma: F64) -> List<State> {
   cells.map(cell => state_of(cell, gamma))
 }
 
-// Returns the exit's worst relative error in Mach number, and its worst angle in degrees.
-fn unevenness(design: Design, gamma: F64) -> (F64, F64) {
-  var speed = 0.0, angle = 0.0
-  for state in exit_flow(Contour(Nozzle(design), 10.0), gamma) {
+// The worst errors across the exit. Those in speed are shares of the target Mach number.
+data Unevenness {
+  speed: F64 = 0.0,
+  core_speed: F64 = 0.0,  // without the tenth by the wall, where the march's own losses gather
+  degrees: F64 = 0.0,
+}
+
+fn unevenness(wall: Line, mach: F64, gamma: F64) -> Unevenness {
+  var worst = Unevenness {}
+  for at, state in exit_flow(wall, gamma) {
     if not state.mach(gamma).is_finite() { panic("the march broke down") }
-    speed = max(speed, (state.mach(gamma) / design.mach - 1.0).abs())
-    angle = max(angle, (state.v / state.u).atan().abs().to_degrees())
+    worst.speed = max(worst.speed, (state.mach(gamma) / mach - 1.0).abs())
+    if at < cell_count * 9 / 10 { worst.core_speed = worst.speed }
+    worst.degrees = max(worst.degrees, (state.v / state.u).atan().abs().to_degrees())
   }
 
-  (speed, angle)
+  worst
 }
 
 test "the flow leaves even, parallel and at the target speed" {
@@ -155,18 +197,55 @@ test "the flow leaves even, parallel and at the target speed" {
     (2.4, 1.4, 4.0, 0.005),
     (2.4, 1.4, 30.0, 0.005),
     (4.0, 1.4, 4.0, 0.005),
+    (6.0, 1.4, 4.0, 0.005),
+    (8.0, 1.4, 30.0, 0.005),
     (3.0, 1.67, 4.0, 0.005),
     (2.0, 1.4, 0.0, 0.01),
   )
   design = Design { gas: Gas { ..gas.air, gamma }, mach, throat_radius, lines: 200 }
-  (speed, angle) = unevenness(design, gamma)
-  expect speed < tolerance and angle < 0.1
+  worst = unevenness(straight_cut(design), mach, gamma)
+  expect worst.speed < tolerance and worst.degrees < 0.1
+}
+
+test "50 lines are enough, if the wall is cut smooth" {
+  set_time_limit(120s)
+
+  (mach, gamma, throat_radius) = each(
+    (1.1, 1.4, 4.0),
+    (1.5, 1.1, 0.0),
+    (2.0, 1.4, 4.0),
+    (2.0, 1.67, 200.0),
+    (3.0, 1.4, 0.0),
+    (3.0, 1.2, 30.0),
+    (4.0, 1.67, 1.0),
+    (5.0, 1.4, 4.0),
+  )
+  design = Design { gas: Gas { ..gas.air, gamma }, mach, throat_radius, lines: 50 }
+  worst = unevenness(smooth_cut(design), mach, gamma)
+  expect worst.core_speed < 0.002 and worst.degrees < 0.1
+}
+
+// Each row has the percent and the degrees that README.md gives, for a smooth and a straight cut.
+test "a coarser net leaves the flow as uneven as README.md says" {
+  set_time_limit(120s)
+
+  (mach, lines, smooth, straight) = each(
+    (1.5, 2, (1.8, 0.53), (6.3, 2.51)),
+    (2.0, 5, (0.3, 0.22), (3.5, 2.64)),
+    (3.0, 10, (0.3, 0.16), (2.2, 1.87)),
+    (3.0, 20, (0.1, 0.04), (1.6, 0.76)),
+    (3.0, 50, (0.0, 0.01), (0.4, 0.25)),
+  )
+  design = Design { gas: gas.air, mach, throat_radius: 4.0, lines }
+  (wall, (percent, degrees)) = each((smooth_cut(design), smooth), (straight_cut(design), straight))
+  worst = unevenness(wall, mach, 1.4)
+  expect (worst.core_speed * 100.0).is_near(percent, 0.06) and worst.degrees.is_near(degrees, 0.006)
 }
 
 test "the march notices a wall that was shaped for another gas" {
   set_time_limit(120s)
 
   design = Design { gas: gas.air, mach: 2.4, throat_radius: 4.0, lines: 200 }
-  (speed, angle) = unevenness(design, 1.37)
-  expect speed > 0.01 and angle > 0.1
+  worst = unevenness(each(straight_cut(design), smooth_cut(design)), 2.4, 1.37)
+  expect worst.core_speed > 0.01 and worst.degrees > 0.1
 }
