@@ -1,6 +1,10 @@
 # Notes
 
 ## Open questions
+- **How even is "even", and should a coarse net be rejected?** The spec gives no tolerance. With a
+  handful of lines, a wall can pass every check and still be several percent off in Mach number, so
+  it doesn't meet rule 1. Such nets are what textbooks work by hand, so they're still accepted, but
+  any net of fewer than 50 lines gets a warning.
 - **Is the nozzle flat or round?** It's taken to be flat, as most bench tunnels are: two mirrored
   walls between parallel side plates. Its contour is wrong for a nozzle turned on a lathe.
 - **Is an overexpanded pressure usable?** Yes, since ideally its shocks are outside the nozzle. But

@@ -62,6 +62,7 @@ direction, for air and the default throat:
 | 3 | 50 | under 0.1%, 0.01° | 0.4%, 0.25° |
 
 A sharp throat can be worse. Use at least 50 lines for a smooth cut, and 200 for a straight one.
+Below 50, the report opens with a warning.
 
 ## What the model leaves out
 - The flow is inviscid, and sonic right across the throat. Add your own contraction upstream, and

@@ -43,6 +43,9 @@ test "the throat's radius is twice its height unless it's given" with scenarios 
 
 test "each pressure gets a row, in the order given" with scenarios {
   expected = """
+    WARNING: a wall from only 5 characteristics may leave the flow uneven.
+    Use --lines 50 or more for one that you'll cut.
+
     Flat nozzle for Mach 2, from 5 characteristics
       length             24.13 mm
       exit height        16.86 mm (0.111% from the exact area)
@@ -69,6 +72,14 @@ test "each pressure gets a row, in the order given" with scenarios {
   with_tool(() => {
     expect run_command("{bench} --mach 2 90 105 150 200 500 1000")
       == CommandResult { stdout: expected }
+  })
+}
+
+test "a net gets a warning unless it has the 50 lines that were found to be enough" with scenarios {
+  (lines, opening) = each((49, "WARNING: a wall from only 49 "), (50, "Flat nozzle"))
+  with_tool(() => {
+    result = run_command("{bench} --mach 2 --lines {lines}")
+    expect result.exit_code == 0 and result.stdout.starts_with(opening)
   })
 }
 

@@ -5,7 +5,19 @@ import ./nozzle { Nozzle }
 import ./supply { Regime, Run, Tunnel, is_usable }
 
 pub fn text(shape: Nozzle, wall: Contour, tunnel: Tunnel, runs: [Run]) -> Text {
-  "{summary(shape, wall, tunnel)}\n{pressure_table(runs)}\n{verdict(tunnel, runs)}\n"
+  warning = if shape.design.lines < enough_lines { "{coarse_warning(shape)}\n" } else { "" }
+  "{warning}{summary(shape, wall, tunnel)}\n{pressure_table(runs)}\n{verdict(tunnel, runs)}\n"
+}
+
+// With fewer, a wall can have the right exit area and still leave waves (even_flow.tests).
+const enough_lines = 50
+
+fn coarse_warning(shape: Nozzle) -> Text {
+  """
+    WARNING: a wall from only {shape.design.lines} characteristics may leave the flow uneven.
+    Use --lines {enough_lines} or more for one that you'll cut.
+
+    """
 }
 
 fn summary(shape: Nozzle, wall: Contour, tunnel: Tunnel) -> Text {
