@@ -32,6 +32,7 @@
 - A rejected design prints no report, and leaves the file as it was.
 - A net is too coarse, and is rejected, if every wave gets back to the throat's arc before the next
   one leaves it.
-- Coordinates are rounded to 0.000001 mm. A design is rejected if two wall points would merge.
+- Coordinates are rounded to 0.000001 mm. A design is rejected if two wall points would merge, or if
+  the rounded exit's area would be more than 1% off.
 - Sizes, pressures, the temperature and the gas constant are from 1e-30 to 1e30, so that the
   arithmetic can't overflow.

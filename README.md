@@ -86,7 +86,8 @@ Below 50, the report opens with a warning.
 **Checked on every run,** with a proof that no contour is made without the check
 - No two lines of one family cross.
 - The rounded coordinates go strictly downstream, and the wall never narrows.
-- The net's exit area is within 1% of the exact one. Working out that error is only tested.
+- The exit area is within 1% of the exact one, both in the net and in the rounded coordinates.
+  Working out those areas is only tested.
 
 **Only tested**
 - That the flow leaves even and parallel, by a separate Euler solver that blows through the wall.

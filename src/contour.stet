@@ -33,7 +33,7 @@ const arc_steps = 100
 // kink in a spline through them.
 const arc_gap: Millimeters = 0.002
 
-pub type Uncuttable = too_large | too_small | narrows
+pub type Uncuttable = too_large | too_small | narrows | rounded_off
 
 pub fn Contour.new(shape: Nozzle, throat_height: Positive) -> Contour {
   // Each characteristic is named exactly once, and no other is.
@@ -47,6 +47,11 @@ pub fn Contour.new(shape: Nozzle, throat_height: Positive) -> Contour {
   // The point that names it is its end, at full size.
   claim if succeeds {
     every point in result.points { is_at_its_end(point, shape, throat_height) }
+  }
+
+  // The exit that's written, and not just the net's, has the area that the target speed needs.
+  claim if succeeds {
+    (result.area_ratio() / shape.design.gas.area_ratio(shape.design.mach) - 1.0).abs() <= 0.01
   }
 
   half_height = full_size(1.0, throat_height) else fail Uncuttable.too_large
@@ -64,7 +69,11 @@ pub fn Contour.new(shape: Nozzle, throat_height: Positive) -> Contour {
   }
 
   check_order(points)
-  Contour { points }
+  wall = Contour { points }
+  area_error = shape.design.area_error(wall.area_ratio())
+  if not (area_error.abs() <= nozzle.max_area_error) { fail Uncuttable.rounded_off }
+
+  wall
 }
 
 // Few characteristics end on the throat's arc, so it gets points of its own.
@@ -114,6 +123,9 @@ pub fn Contour.lip(self) -> WallPoint {
 
   @points[@points.size - 1]
 }
+
+// The exit's area over the throat's.
+pub fn Contour.area_ratio(self) -> F64 { as_float(@lip().y) / as_float(@points[0].y) }
 
 pub fn as_float(length: Millimeters) -> F64 { F64(length.units) / 1e6 }
 

@@ -17,6 +17,11 @@ test "a size that the coordinates can't hold is refused" {
   expect Contour(mach_two(10), 1e13) fails :too_large
 }
 
+test "a wall whose exit area is lost in the rounding is refused" {
+  // The throat and the lip would be 5 and 8 millionths of a millimeter high, and not 5 and 8.43.
+  expect Contour(mach_two(5), 1e-5) fails :rounded_off
+}
+
 test "a wall that narrows is refused" {
   points = [
     WallPoint { x: 0, y: 5, characteristic: none },

@@ -114,6 +114,7 @@ test "a rejected design leaves the file alone" with scenarios {
     ("--mach 5", "the net is too coarse, because its exit area is off by 12.17%."),
     ("--mach 2 --throat-radius 5000", "the net is too coarse for so long a throat."),
     ("--mach 2 --throat-height 1e-7", "two wall points are less than 0.000001 mm apart."),
+    ("--mach 2 --throat-height 1e-5", "rounding to 0.000001 mm spoils the exit's area."),
   )
   with_tool(() => {
     result = run_command("{bench} {arguments}")

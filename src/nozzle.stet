@@ -27,6 +27,9 @@ pub type Nozzle {
 // The net never uses the conservation of mass, so the area of its exit is a test of all of it.
 pub const max_area_error = 0.01
 
+// The share by which an exit is too large, given its area over the throat's.
+pub fn Design.area_error(self, area_ratio: F64) -> F64 { area_ratio / @gas.area_ratio(@mach) - 1.0 }
+
 pub type TooCoarse = wrong_exit_area(error: F64) | gap_in_arc
 
 // The flow's state, as the two quantities that characteristics carry unchanged.
@@ -140,7 +143,7 @@ pub fn Nozzle.new(design: Design) -> Nozzle {
   }
 
   checked = Net(toward_axis, toward_wall)
-  area_error = wall.point.y / design.gas.area_ratio(design.mach) - 1.0
+  area_error = design.area_error(wall.point.y)
   if not (area_error.abs() <= max_area_error) { fail TooCoarse.wrong_exit_area(area_error) }
 
   Nozzle { design, net: checked, steepest_angle, area_error }

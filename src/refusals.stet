@@ -29,9 +29,10 @@ pub fn for_coarse_net(sign: TooCoarse) -> Text {
 }
 
 pub table for_contour(reason: Uncuttable) -> Str {
-  :too_large => "the nozzle is too large for its coordinates to be written."
-  :too_small => "two wall points are less than 0.000001 mm apart. Try a larger --throat-height."
-  :narrows   => "the net is rejected, because its wall narrows. Try more --lines."
+  :too_large   => "the nozzle is too large for its coordinates to be written."
+  :too_small   => "two wall points are less than 0.000001 mm apart. Try a larger --throat-height."
+  :narrows     => "the net is rejected, because its wall narrows. Try more --lines."
+  :rounded_off => "rounding to 0.000001 mm spoils the exit's area. Try a larger --throat-height."
 }
 
 expect for_flaw(:crossing(:toward_wall, 3, 5))
