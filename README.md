@@ -75,6 +75,9 @@ Below 50, the report opens with a warning.
 **Proved**
 - No characteristic is lost, and each one sent toward the wall is named by exactly one point of the
   contour, which is where it ends.
+- The contour starts at the throat and stops at the last characteristic. Every other point is one of
+  the 100 steps of the throat's arc, up to the wall's steepest angle. That the formula for the arc
+  gives the right circle, and that enough of its steps are kept, is only tested.
 - A net is accepted exactly when its lines run downstream, no corner of a line is on the wrong side
   of any other line of its family, and its wall points are in downstream order. The formula for
   which side a point is on is only tested.

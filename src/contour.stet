@@ -49,6 +49,19 @@ pub fn Contour.new(shape: Nozzle, throat_height: Positive) -> Contour {
     every point in result.points { is_at_its_end(point, shape, throat_height) }
   }
 
+  // It starts at the throat and stops where the last characteristic ends. Every point between that
+  // names none is on the arc, so there are no stray ones.
+  claim if succeeds {
+    result.points[0].y == full_size(1.0, throat_height)
+      and result.lip().characteristic == shape.design.lines
+  }
+
+  claim if succeeds {
+    every point in result.points[1..] {
+      if point.characteristic is none { is_on_arc(point, shape, throat_height) }
+    }
+  }
+
   // The exit that's written, and not just the net's, has the area that the target speed needs.
   claim if succeeds {
     (result.area_ratio() / shape.design.gas.area_ratio(shape.design.mach) - 1.0).abs() <= 0.01
@@ -58,6 +71,8 @@ pub fn Contour.new(shape: Nozzle, throat_height: Positive) -> Contour {
   var points: List<WallPoint> = [WallPoint { x: 0, y: half_height, characteristic: none }]
   arc = throat_arc(shape, throat_height)
   for at, line in shape.net.toward_wall {
+    invariant points.size > 0 and if at > 0 { points[points.size - 1].characteristic == at }
+
     end = wall_point(end_of(line), throat_height, at + 1)
     for point in arc {
       if point.x - points[points.size - 1].x >= arc_gap and end.x - point.x >= arc_gap {
@@ -79,7 +94,9 @@ pub fn Contour.new(shape: Nozzle, throat_height: Positive) -> Contour {
 // Few characteristics end on the throat's arc, so it gets points of its own.
 fn throat_arc(shape: Nozzle, throat_height: Positive) -> List<WallPoint> {
   claim if succeeds {
-    every point in result { point.characteristic is none }
+    result.size == arc_steps and every point in result {
+      point.characteristic is none and is_on_arc(point, shape, throat_height)
+    }
   }
 
   var arc = List<WallPoint>()
@@ -91,12 +108,22 @@ fn throat_arc(shape: Nozzle, throat_height: Positive) -> List<WallPoint> {
   arc
 }
 
+// The wall has turned there through a whole number of hundredths of its steepest angle.
+spec fn is_on_arc(point: WallPoint, shape: Nozzle, throat_height: Positive) -> Bool {
+  any step in 1..=100 {
+    is_at(point, shape.design.arc_point(shape.steepest_angle * F64(step) / 100.0), throat_height)
+  }
+}
+
+spec fn is_at(point: WallPoint, place: Point, throat_height: Positive) -> Bool {
+  full_size(place.x, throat_height) == point.x and full_size(place.y, throat_height) == point.y
+}
+
 spec fn is_at_its_end(point: WallPoint, shape: Nozzle, throat_height: Positive) -> Bool {
   number = point.characteristic else return true
   1 <= number <= shape.net.toward_wall.size
     and shape.net.toward_wall[number - 1].last() is some(end)
-    and full_size(end.x, throat_height) == point.x
-    and full_size(end.y, throat_height) == point.y
+    and is_at(point, end, throat_height)
 }
 
 fn full_size(length: F64, throat_height: Positive) -> Millimeters? {

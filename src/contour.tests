@@ -39,3 +39,48 @@ test "the throat's arc is cut in small steps, even from a coarse net" {
     expect x.hypot(20.0 - contour.rise_at(x)).is_near(20.0, 1e-4)
   }
 }
+
+type Percent = Int where 0 <= it <= 100
+type Lines = Int where 20 <= it <= 40
+
+test "the wall follows the throat's circle in small steps, and then only straightens" (
+  speed: Percent,
+  stiffness: Percent,
+  roundness: Percent,
+  size: Percent,
+  lines: Lines,
+) {
+  mach = 1.1 + F64(speed) * 0.024
+  fluid = gas.Gas { ..gas.air, gamma: 1.25 + F64(stiffness) * 0.0045 }
+  height = 1.0 + F64(size)
+  radius = height * F64(roundness) / 10.0
+  shape = Nozzle(nozzle.Design { gas: fluid, mach, throat_radius: 2.0 * radius / height, lines })
+  points = Contour(shape, height).points
+  expect as_float(points[0].y) == height / 2.0
+
+  arc_end = radius * shape.steepest_angle.sin()
+  longest_step = radius * shape.steepest_angle / 100.0 + 0.004
+  var reached = 0.0
+
+  // The arc's own end may be too near a neighbor to be written, so slopes start from its true
+  // place.
+  var last_x = arc_end, last_y = height / 2.0 + radius * (1.0 - shape.steepest_angle.cos())
+  var last_slope = shape.steepest_angle.tan()
+  for point in points {
+    (x, y) = (as_float(point.x), as_float(point.y))
+    if x <= arc_end + 1e-6 {
+      expect x.hypot(y - height / 2.0 - radius).is_near(radius, 1e-6)
+      expect x - reached <= longest_step
+      reached = x
+    } else {
+      // A wall that turned outward again would send a new wave. `slack` allows for the rounding.
+      (slope, slack) = ((y - last_y) / (x - last_x), 2e-6 / (x - last_x))
+      expect point.characteristic is not none and slope <= last_slope + slack
+      last_x = x
+      last_y = y
+      last_slope = slope + slack
+    }
+  }
+
+  expect arc_end - reached <= longest_step
+}
