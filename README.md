@@ -102,6 +102,7 @@ Below 50, the report opens with a warning.
     where the solver's own losses gather.
   - Nothing is marched above Mach 8, or above Mach 3 behind a sharp corner.
 - The gas relations, against published tables, and the shock's position, against a model built on
-  the conservation laws.
+  the conservation laws, for drawn gases and speeds, with sharp and rounded throats. A weak shock on
+  the throat's arc is within 0.001 mm and 0.5% of the arc's length of its place on the exact circle.
 - That ordinary designs are accepted, the scaling to millimeters, the text of the file and the
   report, the exit codes, and that a crash never leaves half a file.

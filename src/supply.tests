@@ -1,6 +1,12 @@
 import ./nozzle { Design, Nozzle }
 
-fn bench(mach: AboveOne, fluid: Gas = gas.air) -> (Tunnel, Contour) {
+// The throat is 10 mm high, and `radius` is its wall's, in mm.
+fn bench(
+  mach: AboveOne,
+  fluid: Gas = gas.air,
+  radius: F64 = 0.0,
+  lines: nozzle.LineCount = 16,
+) -> (Tunnel, Contour) {
   tunnel = Tunnel {
     gas: fluid,
     mach,
@@ -9,12 +15,12 @@ fn bench(mach: AboveOne, fluid: Gas = gas.air) -> (Tunnel, Contour) {
     back_pressure: 100.0,
   }
 
-  (tunnel, Contour(Nozzle(Design { gas: fluid, mach, throat_radius: 0.0, lines: 16 }), 10.0))
+  (tunnel, Contour(Nozzle(Design { gas: fluid, mach, throat_radius: radius / 5.0, lines }), 10.0))
 }
 
 // Anderson, Modern Compressible Flow, has this nozzle, whose area ratio is 3.
 test "twice the back pressure puts the textbook's shock where the area ratio is 2.34" {
-  (tunnel, wall) = bench(2.6374)
+  (tunnel, wall) = bench(2.6374, radius: each(0.0, 20.0))
   :shock_inside(shock) = tunnel.run(wall, 200.0).regime else panic("there's no shock")
   expect shock.mach.is_near(2.37, 0.01)
   expect (1.0 + wall.rise_at(shock.x) / 5.0).is_near(2.34, 0.01)
@@ -36,7 +42,7 @@ test "a rising pressure goes through each regime in turn" {
 }
 
 test "a shock that stands right in the exit is still inside" {
-  (tunnel, wall) = bench(each(1.2, 2.0, 3.5))
+  (tunnel, wall) = bench(each(1.2, 2.0, 3.5), radius: each(0.0, 20.0))
   pressure = tunnel.starting_pressure()
   :shock_inside(shock) = tunnel.run(wall, pressure).regime else panic("there's no shock")
   expect shock.x.is_near(as_float(wall.lip().x), 1e-6)
@@ -44,7 +50,7 @@ test "a shock that stands right in the exit is still inside" {
 }
 
 test "the shock is born at the throat, with no jump in the mass flow" {
-  (tunnel, wall) = bench(2.0)
+  (tunnel, wall) = bench(2.0, radius: each(0.0, 20.0))
   before = tunnel.run(wall, tunnel.choking_pressure())
   after = tunnel.run(wall, tunnel.choking_pressure().nextafter(1e9))
   expect before.regime is :subsonic
@@ -83,22 +89,70 @@ fn model_expansion(gamma: F64, mach: F64) -> (F64, F64) {
   (temperature.pow(1.0 / (gamma - 1.0)), mach * (gamma * temperature).sqrt())
 }
 
+// The supersonic Mach number in a section, from its area over the throat's.
+fn model_mach(gamma: F64, area_ratio: F64) -> F64 {
+  (sonic_density, sonic_speed) = model_expansion(gamma, 1.0)
+  var low = 1.0, high = 100.0
+  for _ in 0..60 {
+    middle = (low + high) / 2.0
+    (density, speed) = model_expansion(gamma, middle)
+    if density * speed * area_ratio > sonic_density * sonic_speed {
+      low = middle
+    } else {
+      high = middle
+    }
+  }
+
+  low
+}
+
 test "any shock that the conservation laws allow inside is found, and is unusable" (
   speed: Percent,
   stiffness: Percent,
   depth: Percent,
+  roundness: Percent,
 ) {
   gamma = 1.2 + F64(stiffness) * 0.005
   exit_mach = 1.2 + F64(speed) * 0.02
   shock_mach = 1.0 + (exit_mach - 1.0) * F64(depth) / 100.0
   (area_ratio, pressure_ratio) = model_shock(gamma, shock_mach, exit_mach)
 
-  (tunnel, wall) = bench(exit_mach, Gas { ..gas.air, gamma })
+  (tunnel, wall) = bench(exit_mach, Gas { ..gas.air, gamma }, each(0.0, F64(roundness) / 2.0))
   regime = tunnel.run(wall, 100.0 * pressure_ratio).regime
   :shock_inside(shock) = regime else panic("there's no shock")
   expect not is_usable(regime)
   expect shock.mach.is_near(shock_mach, 1e-6)
   expect (1.0 + wall.rise_at(shock.x) / 5.0).is_near(area_ratio, area_ratio * 0.005)
+}
+
+// The wall is nearly level there, so a small error in the area would move the shock a long way.
+test "a weak shock stands where the throat's circle has the area for it" (
+  speed: Percent,
+  stiffness: Percent,
+  depth: Percent,
+  roundness: Percent,
+) {
+  gamma = 1.2 + F64(stiffness) * 0.005
+  exit_mach = 1.2 + F64(speed) * 0.02
+  radius = F64(roundness)
+  design = Design {
+    gas: Gas { ..gas.air, gamma },
+    mach: exit_mach,
+    throat_radius: radius / 5.0,
+    lines: 30,
+  }
+
+  steepest = Nozzle(design).steepest_angle
+  angle = steepest * F64(depth) / 100.0
+  shock_mach = model_mach(gamma, 1.0 + radius * (1.0 - angle.cos()) / 5.0)
+  (_, pressure_ratio) = model_shock(gamma, shock_mach, exit_mach)
+
+  (tunnel, wall) = bench(exit_mach, design.gas, radius, design.lines)
+  regime = tunnel.run(wall, 100.0 * pressure_ratio).regime
+  :shock_inside(shock) = regime else panic("there's no shock")
+  expect not is_usable(regime)
+  expect shock.mach.is_near(shock_mach, 1e-6)
+  expect shock.x.is_near(radius * angle.sin(), 0.005 * radius * steepest + 0.001)
 }
 
 test "the lowest usable pressure is found in any order" {
