@@ -104,5 +104,7 @@ Below 50, the report opens with a warning.
 - The gas relations, against published tables, and the shock's position, against a model built on
   the conservation laws, for drawn gases and speeds, with sharp and rounded throats. A weak shock on
   the throat's arc is within 0.001 mm and 0.5% of the arc's length of its place on the exact circle.
+- The choking and starting pressures, against the same model, to one part in a billion, for drawn
+  gases and speeds. Just short of the start a shock is inside, and just past it the pressure is usable.
 - That ordinary designs are accepted, the scaling to millimeters, the text of the file and the
   report, the exit codes, and that a crash never leaves half a file.

@@ -73,3 +73,7 @@ pub fn Gas.mass_flux(self, mach: F64, total_pressure: F64, total_temperature: F6
 pub fn Gas.subsonic_mach(self, area_ratio: F64) -> F64 {
   roots.bisect(0.0, 1.0, mach => @area_ratio(mach) <= area_ratio)
 }
+
+pub fn Gas.supersonic_mach(self, area_ratio: F64) -> F64 {
+  roots.bisect(1.0, 1e30, mach => @area_ratio(mach) >= area_ratio)
+}

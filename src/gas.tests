@@ -47,3 +47,4 @@ test "choked air obeys Fliegner's formula" {
 }
 
 expect air.subsonic_mach(1.3398).is_near(0.5, 5e-5)
+expect air.supersonic_mach(25.0).is_near(5.0, 1e-12)

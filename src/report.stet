@@ -6,7 +6,7 @@ import ./supply { Regime, Run, Tunnel, is_usable }
 
 pub fn text(shape: Nozzle, wall: Contour, tunnel: Tunnel, runs: [Run]) -> Text {
   warning = if shape.design.lines < enough_lines { "{coarse_warning(shape)}\n" } else { "" }
-  "{warning}{summary(shape, wall, tunnel)}\n{pressure_table(runs)}\n{verdict(tunnel, runs)}\n"
+  "{warning}{summary(shape, wall, tunnel)}\n{pressure_table(runs)}\n{verdict(wall, tunnel, runs)}\n"
 }
 
 // With fewer, a wall can have the right exit area and still leave waves (even_flow.tests).
@@ -32,7 +32,7 @@ fn summary(shape: Nozzle, wall: Contour, tunnel: Tunnel) -> Text {
 
     Supply pressures for a back pressure of {tunnel.back_pressure} kPa, all absolute
       throat chokes at   {figure(tunnel.choking_pressure())} kPa
-      shock leaves above {rounded_up(tunnel.starting_pressure())} kPa
+      shock leaves above {rounded_up(tunnel.starting_pressure(wall))} kPa
       jet is matched at  {figure(tunnel.matched_pressure())} kPa
 
     """
@@ -64,14 +64,14 @@ fn describe(regime: Regime) -> Text {
   }
 }
 
-fn verdict(tunnel: Tunnel, runs: [Run]) -> Text {
+fn verdict(wall: Contour, tunnel: Tunnel, runs: [Run]) -> Text {
   claim result.starts_with("Yes") == any run in runs { is_usable(run.regime) }
 
   if supply.lowest_usable(runs) is some(pressure) {
     return "Yes, the supply can run this nozzle. Its lowest usable pressure is {pressure} kPa."
   }
 
-  needed = rounded_up(tunnel.starting_pressure())
+  needed = rounded_up(tunnel.starting_pressure(wall))
   "No, the supply can't run this nozzle, which needs more than {needed} kPa."
 }
 

@@ -45,9 +45,14 @@ pub fn Tunnel.choking_pressure(self) -> F64 {
   @back_pressure / @gas.pressure_ratio(@gas.subsonic_mach(@gas.area_ratio(@mach)))
 }
 
-// The supply pressure at which the shock stands in the exit.
-pub fn Tunnel.starting_pressure(self) -> F64 {
-  @matched_pressure() / @gas.shock_pressure_jump(@mach)
+// The supply pressure at which the shock stands in the exit. The wall's exit area is a little off
+// the exact one, so this is the higher of what the two need.
+pub fn Tunnel.starting_pressure(self, wall: Contour) -> F64 {
+  max(@exit_shock_pressure(@mach), @exit_shock_pressure(@gas.supersonic_mach(wall.area_ratio())))
+}
+
+fn Tunnel.exit_shock_pressure(self, mach: F64) -> F64 {
+  @back_pressure / @gas.pressure_ratio(mach) / @gas.shock_pressure_jump(mach)
 }
 
 // The supply pressure at which the jet leaves at the back pressure.
@@ -58,7 +63,7 @@ pub fn Tunnel.run(self, wall: Contour, pressure: Positive) -> Run {
   claim is_usable(result.regime)
     == (pressure > @back_pressure
       and pressure > @choking_pressure()
-      and pressure > @starting_pressure())
+      and pressure > @starting_pressure(wall))
 
   // Wherever a shock is placed, it's between the throat and the lip, and the pressure is unusable.
   claim if result.regime is :shock_inside(shock) {
@@ -74,7 +79,7 @@ pub fn Tunnel.run(self, wall: Contour, pressure: Positive) -> Run {
     return Run { pressure, regime: :subsonic, mass_flow }
   }
 
-  regime: Regime = if pressure > @starting_pressure() {
+  regime: Regime = if pressure > @starting_pressure(wall) {
     jet_regime(pressure / @matched_pressure())
   } else {
     :shock_inside(@find_shock(wall, pressure))
@@ -106,7 +111,7 @@ fn Tunnel.find_shock(self, wall: Contour, pressure: Positive) -> Shock {
   })
 
   // The net's exit area is a little off the exact one. Going by the share of the wall's whole rise
-  // makes the shock reach the lip at just the starting pressure.
+  // makes the shock reach the lip at the exact nozzle's starting pressure.
   length = as_float(wall.lip().x)
   rise = wall.rise_at(length) * (@gas.area_ratio(mach) - 1.0) / (exit_area - 1.0)
   Shock { x: roots.bisect(0.0, length, x => wall.rise_at(x) >= rise), mach }

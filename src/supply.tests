@@ -43,7 +43,7 @@ test "a rising pressure goes through each regime in turn" {
 
 test "a shock that stands right in the exit is still inside" {
   (tunnel, wall) = bench(each(1.2, 2.0, 3.5), radius: each(0.0, 20.0))
-  pressure = tunnel.starting_pressure()
+  pressure = tunnel.starting_pressure(wall)
   :shock_inside(shock) = tunnel.run(wall, pressure).regime else panic("there's no shock")
   expect shock.x.is_near(as_float(wall.lip().x), 1e-6)
   expect is_usable(tunnel.run(wall, pressure.nextafter(1e9)).regime)
@@ -153,6 +153,48 @@ test "a weak shock stands where the throat's circle has the area for it" (
   expect not is_usable(regime)
   expect shock.mach.is_near(shock_mach, 1e-6)
   expect shock.x.is_near(radius * angle.sin(), 0.005 * radius * steepest + 0.001)
+}
+
+// The supply pressure that holds a shock in the exit, over the back pressure.
+fn model_start(gamma: F64, mach: F64) -> F64 { model_shock(gamma, mach, mach).1 }
+
+fn model_start_as_cut(gamma: F64, wall: Contour) -> F64 {
+  model_start(gamma, model_mach(gamma, F64(wall.lip().y) / F64(wall.points[0].y)))
+}
+
+// A wider exit takes more pressure to start, except at low speeds, where a narrower one does.
+test "a pressure that would start the exact nozzle, but not the one that's cut, is unusable" {
+  (mach, lines) = each((3.0, 10), (1.2, 2))
+  (tunnel, wall) = bench(mach, radius: 20.0, lines: lines)
+  pressure = 100.0 * model_start(1.4, mach) * 1.001
+  expect pressure < 100.0 * model_start_as_cut(1.4, wall)
+  expect tunnel.run(wall, pressure).regime is :shock_inside(shock)
+    and shock.x.is_near(F64(wall.lip().x), 1e-6)
+}
+
+test "a pressure just past the model's start is usable, and one just short of it isn't" (
+  speed: Percent,
+  stiffness: Percent,
+  roundness: Percent,
+) {
+  gamma = 1.2 + F64(stiffness) * 0.005
+  mach = 1.0 + F64(speed) * 0.04
+  radius = F64(roundness - 1) / 2.0
+  (tunnel, wall) = bench(mach, Gas { ..gas.air, gamma }, radius, 40)
+  start = 100.0 * max(model_start(gamma, mach), model_start_as_cut(gamma, wall))
+  expect tunnel.run(wall, start * (1.0 - 1e-9)).regime is :shock_inside(_)
+  for excess in [1e-9, 1e-3, 1.0, 1e6] {
+    expect is_usable(tunnel.run(wall, start * (1.0 + excess)).regime)
+  }
+}
+
+test "a shock first appears at the model's choking pressure" (speed: Percent, stiffness: Percent) {
+  gamma = 1.2 + F64(stiffness) * 0.005
+  mach = 1.2 + F64(speed) * 0.02
+  (tunnel, wall) = bench(mach, Gas { ..gas.air, gamma }, 20.0)
+  choking = 100.0 * model_shock(gamma, 1.0, mach).1
+  expect tunnel.run(wall, choking * (1.0 - 1e-9)).regime is :subsonic
+  expect tunnel.run(wall, choking * (1.0 + 1e-9)).regime is :shock_inside(_)
 }
 
 test "the lowest usable pressure is found in any order" {
