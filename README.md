@@ -83,6 +83,9 @@ Below 50, the report opens with a warning.
   which side a point is on is only tested.
 - A pressure is usable exactly when it's above the back pressure, the choking pressure and the one
   that puts the shock in the exit. Working out those last two is only tested.
+- Any pressure above the figure that's made for "shock leaves above" is usable. That the figure was
+  rounded up is checked on every run, by reading its text back. That it's no higher than it has to
+  be, and its place in the report, are only tested.
 - A shock that's placed inside is between the throat and the lip, and its row says UNUSABLE.
 - The verdict says "Yes" exactly when one of the pressures is usable.
 

@@ -94,6 +94,14 @@ test "a supply that's too weak exits with 1, and still gets its coordinates" wit
   })
 }
 
+test "the figure to exceed clears the choking pressure too, a hair above Mach 1" with scenarios {
+  design = "--mach 1.00000001 --lines 2 --throat-height 100 --width 1 -o wall.csv"
+  with_tool(() => {
+    result = run_command("{design} --back-pressure 100.00374346490037 189.3000000001")
+    expect result.exit_code == 1 and result.stdout.contains("shock leaves above 189.4 kPa")
+  })
+}
+
 test "the gas, its temperature and the back pressure are all used" with scenarios {
   helium = "--gamma 1.6666666667 --gas-constant 2077 --temperature 300 --back-pressure 25"
   with_tool(() => {

@@ -1,6 +1,7 @@
 // The report that's printed: the nozzle, a row for each supply pressure, and the verdict.
 import unicode
 import ./contour { Contour, as_float }
+import ./gas { Positive }
 import ./nozzle { Nozzle }
 import ./supply { Regime, Run, Tunnel, is_usable }
 
@@ -32,7 +33,7 @@ fn summary(shape: Nozzle, wall: Contour, tunnel: Tunnel) -> Text {
 
     Supply pressures for a back pressure of {tunnel.back_pressure} kPa, all absolute
       throat chokes at   {figure(tunnel.choking_pressure())} kPa
-      shock leaves above {rounded_up(tunnel.starting_pressure(wall))} kPa
+      shock leaves above {needed_pressure(wall, tunnel)} kPa
       jet is matched at  {figure(tunnel.matched_pressure())} kPa
 
     """
@@ -71,8 +72,20 @@ fn verdict(wall: Contour, tunnel: Tunnel, runs: [Run]) -> Text {
     return "Yes, the supply can run this nozzle. Its lowest usable pressure is {pressure} kPa."
   }
 
-  needed = rounded_up(tunnel.starting_pressure(wall))
-  "No, the supply can't run this nozzle, which needs more than {needed} kPa."
+  "No, the supply can't run this nozzle, which needs more than {needed_pressure(wall, tunnel)} kPa."
+}
+
+// The figure above which the shock leaves. Within a hair of Mach 1, rounding errors can put the
+// choking pressure above the starting one.
+fn needed_pressure(wall: Contour, tunnel: Tunnel) -> Text {
+  // Any pressure above the figure, as it's printed, is usable.
+  claim result.to_float() is some(shown) and every pressure: Positive {
+    if pressure > shown { is_usable(tunnel.run(wall, pressure).regime) }
+  }
+
+  rounded_up(
+    max(tunnel.starting_pressure(wall), max(tunnel.choking_pressure(), tunnel.back_pressure))
+  )
 }
 
 // How many decimal places show four significant digits.
@@ -84,8 +97,16 @@ fn figure(value: F64) -> Text { value.to_fixed(places(value)) }
 
 // A threshold is rounded up, so that any pressure above the printed one does clear it.
 fn rounded_up(value: F64) -> Text {
+  claim result.to_float() is some(shown) and shown >= value
+
+  // Scaling rounds too, so only reading the text back shows which side of the value it's on.
   scale = 10.0.powi(places(value))
-  figure((value * scale).ceil() / scale)
+  for extra in [0.0, 1.0] {
+    text = figure(((value * scale).round() + extra) / scale)
+    if text.to_float() is some(shown) and shown >= value { return text }
+  }
+
+  panic("the nearest figure or the next one is at least the value")
 }
 
 test figure {
@@ -96,7 +117,9 @@ test figure {
 }
 
 test rounded_up {
-  176.11 => "176.2"
-  176.0  => "176.0"
-  999.91 => "1000"
+  176.11             => "176.2"
+  176.0              => "176.0"
+  999.91             => "1000"
+  999.99             => "1000"
+  102.60000000000001 => "102.7"
 }

@@ -1,0 +1,15 @@
+type Digits = Int where 1000 <= it <= 9999
+type Exponent = Int where -33 <= it <= 40
+
+fn read_back(text: Str) -> F64 { text.to_float() else panic("it isn't a number") }
+
+test "a threshold goes up to the next figure, however little it's past the last" (
+  digits: Digits,
+  exponent: Exponent,
+) {
+  round = F64.from_decimal(digits, exponent)
+  expect read_back(rounded_up(round)) == round
+
+  value = each(round.nextafter(0.0), round.nextafter(1e99), round * 1.00005)
+  expect value <= read_back(rounded_up(value)) <= value * 1.0011
+}
