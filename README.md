@@ -87,7 +87,8 @@ Below 50, the report opens with a warning.
   rounded up is checked on every run, by reading its text back. That it's no higher than it has to
   be, and its place in the report, are only tested.
 - A shock that's placed inside is between the throat and the lip, and its row says UNUSABLE.
-- The verdict says "Yes" exactly when one of the pressures is usable.
+- Every pressure that you give goes to the report, in order, worked out for the wall that was saved.
+  The verdict says "Yes", and a run that finishes is given exit code 0, exactly when one is usable.
 
 **Checked on every run,** with a proof that no contour is made without the check
 - No two lines of one family cross.
@@ -109,5 +110,7 @@ Below 50, the report opens with a warning.
   the throat's arc is within 0.001 mm and 0.5% of the arc's length of its place on the exact circle.
 - The choking and starting pressures, against the same model, to one part in a billion, for drawn
   gases and speeds. Just short of the start a shock is inside, and just past it the pressure is usable.
+- The printed marks, the "shock leaves above" figure, the verdict and the exit code, against that
+  model too, by running the command on drawn designs and lists of pressures.
 - That ordinary designs are accepted, the scaling to millimeters, the text of the file and the
   report, the exit codes, and that a crash never leaves half a file.

@@ -46,6 +46,19 @@ const exit_rejected: u8 = 3
 const exit_not_written: u8 = 4
 
 fn run(options: Options) -> u8 {
+  // Every pressure that was given is reported, in order, for the wall that was saved. The exit code
+  // is 0 exactly when one of them is usable.
+  claim if succeeds {
+    any report.text(_, reported, setup, rows) returned _ {
+      rows.size == options.pressures.size
+        and (every at, given in options.pressures {
+          identical(rows[at], setup.run(reported, given))
+        })
+        and (result == 0) == rows.any(row => supply.is_usable(row.regime))
+        and save_contour(_, reported) returned _
+    }
+  }
+
   fluid = Gas { gamma: options.gamma, constant: options.gas_constant }
   radius = options.throat_radius else (2.0 * options.throat_height)
   shape = Nozzle(Design {

@@ -3,6 +3,7 @@ import csv
 import server/scenarios {
   CommandResult, check_all_or_nothing, check_concurrent, read_file, run_command,
 }
+import ./shock_model { model_start, model_start_as_cut }
 
 // The options that most cases share.
 const bench = "--throat-height 10 --throat-radius 0 --width 25 --lines 5 --out wall.csv 800"
@@ -168,6 +169,62 @@ test "whatever fails, half a wall is never left to be cut" with scenarios {
 
 test "two runs at once don't mix their walls" with scenarios {
   with_tool(() => check_concurrent("{bench} --mach 2", "{bench} --mach 1.5"))
+}
+
+type Percent = Int where 1 <= it <= 99
+
+// Each is a supply pressure, as a share of the one that starts the nozzle.
+table Supply | share: F64 {
+  far_short  | 0.1
+  short      | 0.9
+  just_short | 0.999999
+  just_past  | 1.000001
+  far_past   | 10.0
+}
+
+type Supplies = List<Supply> where 1 <= it.size <= 4
+
+test "the marks, the figure to exceed, the verdict and the exit code agree with a model" (
+  speed: Percent,
+  stiffness: Percent,
+  roundness: Percent,
+  back: Percent,
+  supplies: Supplies,
+) with scenarios {
+  (mach, gamma) = (1.1 + F64(speed) * 0.02, 1.25 + F64(stiffness) * 0.0045)
+  gas_options = "--mach {mach} --gamma {gamma} --back-pressure {back}"
+  design = "{gas_options} --throat-height 20 --throat-radius {roundness} --width 25 --lines 12"
+  with_tool(() => {
+    expect run_command("{design} -o wall.csv 1e6").exit_code == 0
+    text = read_file("wall.csv") else panic("it wasn't written")
+    as_cut = model_start_as_cut(gamma, csv.decode<contour.WallPoint>(text, ','))
+    start = F64(back) * max(model_start(gamma, mach), as_cut)
+    pressures = supplies.map(drawn => "{start * drawn.share}")
+
+    result = run_command("{design} -o wall.csv {pressures.join(" ")}")
+    rows = result.stdout.lines()
+      .map(line => line.words().list())
+      .filter(words => words.size > 3 and words[0].to_float() is not none)
+    expect rows.map(words => "{words[0]}") == pressures
+    for at, drawn in supplies {
+      expect rows[at][2] == if drawn.share > 1.0 { "usable" } else { "UNUSABLE" }
+    }
+
+    shown = figure_after(result.stdout, "shock leaves above")
+    expect start * (1.0 - 1e-9) <= shown <= start * 1.0011
+    if supplies.filter(drawn => drawn.share > 1.0).min_by(drawn => drawn.share) is some(lowest) {
+      expect result.exit_code == 0 and result.stdout.contains("\nYes, ")
+      expect figure_after(result.stdout, "lowest usable pressure is") == start * lowest.share
+    } else {
+      expect result.exit_code == 1 and result.stdout.contains("\nNo, ")
+      expect figure_after(result.stdout, "needs more than") == shown
+    }
+  })
+}
+
+fn figure_after(text: Str, label: Str) -> F64 {
+  (_, some(rest)) = text.cut_text("{label} ") else panic("the label is missing")
+  rest.cut(' ').0.to_float() else panic("no number follows it")
 }
 
 type Exponent = Int where -29 <= it <= 29

@@ -1,4 +1,5 @@
 import ./nozzle { Design, Nozzle }
+import ./shock_model { model_mach, model_shock, model_start, model_start_as_cut }
 
 // The throat is 10 mm high, and `radius` is its wall's, in mm.
 fn bench(
@@ -60,52 +61,6 @@ test "the shock is born at the throat, with no jump in the mass flow" {
 
 type Percent = Int where 1 <= it <= 99
 
-// Works forward from a shock to the supply pressure that holds it, by the conservation of mass,
-// momentum and energy alone. The supply's pressure and density are the units. Returns the area
-// ratio at the shock, and the supply pressure over the back pressure.
-fn model_shock(gamma: F64, shock_mach: F64, exit_mach: F64) -> (F64, F64) {
-  (density, speed) = model_expansion(gamma, shock_mach)
-  (sonic_density, sonic_speed) = model_expansion(gamma, 1.0)
-  (exit_density, exit_speed) = model_expansion(gamma, exit_mach)
-
-  speed_behind = sonic_speed * sonic_speed / speed
-  density_behind = density * speed / speed_behind
-  pressure_behind = density.pow(gamma) + density * speed * (speed - speed_behind)
-
-  var leaving_density = density_behind, leaving_temperature = 0.0
-  for _ in 0..500 {
-    leaving_speed = exit_density * exit_speed / leaving_density
-    leaving_temperature = 1.0 - (gamma - 1.0) / (2.0 * gamma) * leaving_speed * leaving_speed
-    warming = leaving_temperature * density_behind / pressure_behind
-    leaving_density = density_behind * warming.pow(1.0 / (gamma - 1.0))
-  }
-
-  (sonic_density * sonic_speed / (density * speed), 1.0 / (leaving_density * leaving_temperature))
-}
-
-// Returns the density and the speed.
-fn model_expansion(gamma: F64, mach: F64) -> (F64, F64) {
-  temperature = 2.0 / (2.0 + (gamma - 1.0) * mach * mach)
-  (temperature.pow(1.0 / (gamma - 1.0)), mach * (gamma * temperature).sqrt())
-}
-
-// The supersonic Mach number in a section, from its area over the throat's.
-fn model_mach(gamma: F64, area_ratio: F64) -> F64 {
-  (sonic_density, sonic_speed) = model_expansion(gamma, 1.0)
-  var low = 1.0, high = 100.0
-  for _ in 0..60 {
-    middle = (low + high) / 2.0
-    (density, speed) = model_expansion(gamma, middle)
-    if density * speed * area_ratio > sonic_density * sonic_speed {
-      low = middle
-    } else {
-      high = middle
-    }
-  }
-
-  low
-}
-
 test "any shock that the conservation laws allow inside is found, and is unusable" (
   speed: Percent,
   stiffness: Percent,
@@ -155,19 +110,12 @@ test "a weak shock stands where the throat's circle has the area for it" (
   expect shock.x.is_near(radius * angle.sin(), 0.005 * radius * steepest + 0.001)
 }
 
-// The supply pressure that holds a shock in the exit, over the back pressure.
-fn model_start(gamma: F64, mach: F64) -> F64 { model_shock(gamma, mach, mach).1 }
-
-fn model_start_as_cut(gamma: F64, wall: Contour) -> F64 {
-  model_start(gamma, model_mach(gamma, F64(wall.lip().y) / F64(wall.points[0].y)))
-}
-
 // A wider exit takes more pressure to start, except at low speeds, where a narrower one does.
 test "a pressure that would start the exact nozzle, but not the one that's cut, is unusable" {
   (mach, lines) = each((3.0, 10), (1.2, 2))
   (tunnel, wall) = bench(mach, radius: 20.0, lines: lines)
   pressure = 100.0 * model_start(1.4, mach) * 1.001
-  expect pressure < 100.0 * model_start_as_cut(1.4, wall)
+  expect pressure < 100.0 * model_start_as_cut(1.4, wall.points)
   expect tunnel.run(wall, pressure).regime is :shock_inside(shock)
     and shock.x.is_near(F64(wall.lip().x), 1e-6)
 }
@@ -181,7 +129,7 @@ test "a pressure just past the model's start is usable, and one just short of it
   mach = 1.0 + F64(speed) * 0.04
   radius = F64(roundness - 1) / 2.0
   (tunnel, wall) = bench(mach, Gas { ..gas.air, gamma }, radius, 40)
-  start = 100.0 * max(model_start(gamma, mach), model_start_as_cut(gamma, wall))
+  start = 100.0 * max(model_start(gamma, mach), model_start_as_cut(gamma, wall.points))
   expect tunnel.run(wall, start * (1.0 - 1e-9)).regime is :shock_inside(_)
   for excess in [1e-9, 1e-3, 1.0, 1e6] {
     expect is_usable(tunnel.run(wall, start * (1.0 + excess)).regime)
