@@ -81,6 +81,8 @@ Below 50, the report opens with a warning.
 - A net is accepted exactly when its lines run downstream, no corner of a line is on the wrong side
   of any other line of its family, and its wall points are in downstream order. The formula for
   which side a point is on is only tested.
+- As a line is traced to the axis, each place where it meets a rising line is recorded in both. That
+  the finished net has all of those corners is only tested.
 - A pressure is usable exactly when it's above the back pressure, the choking pressure and the one
   that puts the shock in the exit. Working out those last two is only tested.
 - Any pressure above the figure that's made for "shock leaves above" is usable. That the figure was

@@ -82,8 +82,21 @@ fn Design.turn_on_axis(self, number: Int) -> F64 {
 fn descend(fluid: Gas, start: Node, edit rising: List<Wave>) -> Line {
   claim rising.size == old rising.size + 1
 
+  // Each meeting becomes a corner of both lines, or the check for crossings couldn't see it.
+  claim result.size == rising.size + 1
+  claim every at, wave in rising { identical(wave.tip.point, result[at + 1]) }
+  claim every at, wave in old rising { identical(rising[at].trail, wave.trail + [wave.tip.point]) }
+
   var falling = Wave { tip: start }
-  for edit wave in rising {
+  for at, edit wave in rising {
+    invariant falling.trail.size == at
+    invariant every done in 0..at {
+      identical(rising[done].tip.point, (falling.trail + [falling.tip.point])[done + 1])
+        and identical(rising[done].trail, (old rising)[done].trail + [(old rising)[done].tip.point])
+    }
+
+    invariant every left in at..rising.size { identical(rising[left], (old rising)[left]) }
+
     flow = Flow(fluid, start.flow.toward_axis, wave.tip.flow.toward_wall)
     point = meet(
       falling.tip.point,

@@ -47,6 +47,24 @@ test "waves that reach a rounded throat end on its circle" {
   expect nozzle.lip().y.is_near(2.403, 5e-4)
 }
 
+// The check for crossings only sees the corners that it's given.
+test "the net that's checked has a corner wherever lines of the two families meet" {
+  traced = Nozzle(Design { ..in_air(2.4, 12), throat_radius: each(0.0, 4.0, 20.0) }).net
+  var meetings = 0
+  for at, rising in traced.toward_wall {
+    // It starts where its own wave reached the axis, and meets each that leaves before it lands.
+    landing = net.end_of(rising)
+    met = traced.toward_axis[at..].filter(falling => falling[0].x < landing.x)
+    expect rising[0] == net.end_of(met[0]) and rising[0].y == 0.0
+    expect rising.size == met.size + 1
+    for step, falling in met { expect falling.has(rising[step]) }
+
+    meetings += met.size
+  }
+
+  expect traced.toward_axis.sum(falling => falling.size - 1) == meetings
+}
+
 test "a tiny radius gives the sharp corner's nozzle" {
   sharp = Nozzle(in_air(2.4, 20))
   rounded = Nozzle(Design { ..sharp.design, throat_radius: 1e-6 })
