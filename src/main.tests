@@ -222,9 +222,35 @@ test "the marks, the figure to exceed, the verdict and the exit code agree with 
   })
 }
 
+fn characteristic_ends() -> List<contour.WallPoint> {
+  text = read_file("wall.csv") else panic("it wasn't written")
+  csv.decode<contour.WallPoint>(text, ',').filter(point => point.characteristic is not none)
+}
+
+test "the wall scales with the throat's height, and the mass flow with its area" with scenarios {
+  (scale, width) = each((0.25, 40.0), (3.0, 7.0))
+  radius = each("", "--throat-radius {20.0 * scale}")
+  with_tool(() => {
+    expect run_command("{bench} --mach 2 --throat-radius 20").exit_code == 0
+    usual = characteristic_ends()
+
+    sizes = "--throat-height {10.0 * scale} --width {width} {radius}"
+    result = run_command("--mach 2 --lines 5 {sizes} -o wall.csv 800")
+    scaled = characteristic_ends()
+    for at, point in usual {
+      expect F64(scaled[at].x).is_near(F64(point.x) * scale, 2e-6)
+      expect F64(scaled[at].y).is_near(F64(point.y) * scale, 2e-6)
+    }
+
+    // Fliegner's formula.
+    choked = 0.04041 * 800e3 / 293.15.sqrt() * 10.0 * scale * width / 1e6
+    expect figure_after(result.stdout, "\n800 ").is_near(choked, choked * 1e-3)
+  })
+}
+
 fn figure_after(text: Str, label: Str) -> F64 {
   (_, some(rest)) = text.cut_text("{label} ") else panic("the label is missing")
-  rest.cut(' ').0.to_float() else panic("no number follows it")
+  rest.trim_start().cut(' ').0.to_float() else panic("no number follows it")
 }
 
 type Exponent = Int where -29 <= it <= 29

@@ -51,7 +51,7 @@ test "a shock that stands right in the exit is still inside" {
 }
 
 test "the shock is born at the throat, with no jump in the mass flow" {
-  (tunnel, wall) = bench(2.0, radius: each(0.0, 20.0))
+  (tunnel, wall) = bench(each(1.3, 2.0, 3.0), radius: each(0.0, 20.0))
   before = tunnel.run(wall, tunnel.choking_pressure())
   after = tunnel.run(wall, tunnel.choking_pressure().nextafter(1e9))
   expect before.regime is :subsonic
