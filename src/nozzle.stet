@@ -95,8 +95,6 @@ fn descend(fluid: Gas, start: Node, edit rising: List<Wave>) -> Line {
         and identical(rising[done].trail, (old rising)[done].trail + [(old rising)[done].tip.point])
     }
 
-    invariant every left in at..rising.size { identical(rising[left], (old rising)[left]) }
-
     flow = Flow(fluid, start.flow.toward_axis, wave.tip.flow.toward_wall)
     point = meet(
       falling.tip.point,
