@@ -24,8 +24,8 @@
 
 ## Other rules
 - A shock that stands exactly in the exit counts as inside.
-- A usable pressure has to start both the exact nozzle and the one that's cut, whose exit area may be
-  up to 1% off. If it starts only the exact one, its shock is reported at the lip.
+- A usable pressure has to start both the exact nozzle and the one that's cut, whose exit area may
+  be up to 1% off. If it starts only the exact one, its shock is reported at the lip.
 - A pressure that gives no flow, or only subsonic flow, is unusable too.
 - A jet is called matched when its pressure is within 1% of the back pressure.
 - The printed pressure at which the shock leaves is rounded up, so anything above it is usable.

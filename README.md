@@ -51,7 +51,7 @@ that only trace the throat's arc. Cut a smooth curve through the points, and add
 ## How many lines
 How even the flow is depends on `--lines`, and on how the points are joined. An exit area that's
 right doesn't show that it's even. These are the worst errors at the exit, in Mach number and in
-direction, for air and the default throat:
+direction, for air and the default throat. The Mach number leaves out the tenth nearest the wall.
 
 | `--mach` | `--lines` | Cut as a smooth curve | Cut straight from point to point |
 |-|-|-|-|
@@ -61,8 +61,8 @@ direction, for air and the default throat:
 | 3 | 20 | 0.1%, 0.04° | 1.6%, 0.76° |
 | 3 | 50 | under 0.1%, 0.01° | 0.4%, 0.25° |
 
-A sharp throat can be worse. Use at least 50 lines for a smooth cut, and 200 for a straight one.
-Below 50, the report opens with a warning.
+A sharp or a long throat can be worse. Use at least 50 lines for a smooth cut, and 200 for a
+straight one. Below 50, the report opens with a warning.
 
 ## What the model leaves out
 - The flow is inviscid, and sonic right across the throat. Add your own contraction upstream, and
@@ -72,15 +72,15 @@ Below 50, the report opens with a warning.
 - The gas is perfect and dry. Check the exit temperature against condensation.
 
 ## What's proved, checked and tested
-**Proved**
+**Proved,** for any run that finishes. No proof says that a design is accepted, or covers the physics.
 - No characteristic is lost, and each one sent toward the wall is named by exactly one point of the
   contour, which is where it ends.
 - The contour starts at the throat and stops at the last characteristic. Every other point is one of
   the 100 steps of the throat's arc, up to the wall's steepest angle. That the formula for the arc
   gives the right circle, and that enough of its steps are kept, is only tested.
-- A net is accepted exactly when its lines run downstream, no corner of a line is on the wrong side
-  of any other line of its family, and its wall points are in downstream order. The formula for
-  which side a point is on is only tested.
+- A net passes the check for crossings exactly when its lines run downstream, no corner of a line is
+  on the wrong side of any other line of its family, and its wall points are in downstream order.
+  The formula for which side a point is on is only tested.
 - As a line is traced to the axis, each place where it meets a rising line is recorded in both. That
   the finished net has all of those corners is only tested.
 - A pressure is usable exactly when it's above the back pressure, the choking pressure and the one
@@ -91,6 +91,7 @@ Below 50, the report opens with a warning.
 - A shock that's placed inside is between the throat and the lip, and its row says UNUSABLE.
 - Every pressure that you give goes to the report, in order, worked out for the wall that was saved.
   The verdict says "Yes", and a run that finishes is given exit code 0, exactly when one is usable.
+  That the options reach the gas and the tunnel, and that each row is printed, is only tested.
 
 **Checked on every run,** with a proof that no contour is made without the check
 - No two lines of one family cross.
@@ -111,8 +112,9 @@ Below 50, the report opens with a warning.
   the conservation laws, for drawn gases and speeds, with sharp and rounded throats. A weak shock on
   the throat's arc is within 0.001 mm and 0.5% of the arc's length of its place on the exact circle.
 - The choking and starting pressures, against the same model, to one part in a billion, for drawn
-  gases and speeds. Just short of the start a shock is inside, and just past it the pressure is usable.
+  gases and speeds. Just short of the start a shock is inside, and just past it the pressure is
+  usable. The start is the higher of the exact nozzle's and that of the wall as it's written.
 - The printed marks, the "shock leaves above" figure, the verdict and the exit code, against that
   model too, by running the command on drawn designs and lists of pressures.
-- That ordinary designs are accepted, the scaling to millimeters, the text of the file and the
-  report, the exit codes, and that a crash never leaves half a file.
+- That ordinary designs are accepted, the scaling to millimeters, the mass flow, the text of the
+  file and the report, the other exit codes, and that a crash never leaves half a file.
