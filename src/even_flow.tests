@@ -225,6 +225,16 @@ test "50 lines are enough, if the wall is cut smooth" {
   expect worst.core_speed < 0.002 and worst.degrees < 0.1
 }
 
+test "a throat that's only just rounded gives even flow too, if the wall is cut smooth" {
+  set_time_limit(120s)
+
+  // The radii are 0.2, 0.03 and 0.01 mm.
+  (mach, throat_radius, lines) = each((1.1, 0.04, 50), (1.5, 0.006, 200), (2.0, 0.002, 50))
+  design = Design { gas: gas.air, mach, throat_radius, lines }
+  worst = unevenness(smooth_cut(design), mach, 1.4)
+  expect worst.core_speed < 0.002 and worst.degrees < 0.1
+}
+
 // Each row has the percent and the degrees that README.md gives, for a smooth and a straight cut.
 test "a coarser net leaves the flow as uneven as README.md says" {
   set_time_limit(120s)
