@@ -108,14 +108,14 @@ fn step(edit cells: List<Flux>, gamma: F64, height: F64, slope: F64, run: F64) {
 }
 
 // The wall as it's cut in straight pieces from each point to the next.
-fn straight_cut(design: Design) -> Line {
-  Contour(Nozzle(design), 10.0).points
+fn straight_cut(design: Design, throat_height: gas.Positive = 10.0) -> Line {
+  Contour(Nozzle(design), throat_height).points
     .map(point => Point { x: as_float(point.x), y: as_float(point.y) })
 }
 
 // The wall as it's cut along a cubic spline through the points, which leaves the lip level.
-fn smooth_cut(design: Design) -> Line {
-  points = straight_cut(design)
+fn smooth_cut(design: Design, throat_height: gas.Positive = 10.0) -> Line {
+  points = straight_cut(design, throat_height)
   runs = List.filled_by(points.size - 1, at => points[at + 1].x - points[at].x)
   chords = List.filled_by(runs.size, at => (points[at + 1].y - points[at].y) / runs[at])
   var slopes = List.filled(points.size, 0.0)
@@ -233,6 +233,42 @@ test "a throat that's only just rounded gives even flow too, if the wall is cut 
   design = Design { gas: gas.air, mach, throat_radius, lines }
   worst = unevenness(smooth_cut(design), mach, 1.4)
   expect worst.core_speed < 0.002 and worst.degrees < 0.1
+}
+
+type Percent = Int where 0 <= it <= 100
+
+// A wall sends a wave wherever it turns outward, and only the arc's waves are canceled. This is too
+// cheap to need the march, so it can be drawn: throats of 1 to 100 mm, and radii of 0.001 to 100.
+test "past the arc, a smooth cut never turns outward again" (
+  speed: Percent,
+  stiffness: Percent,
+  roundness: Percent,
+  size: Percent,
+  extra_lines: Percent,
+) {
+  height = 10.0.pow(F64(size) / 50.0)
+  radius = 10.0.pow(F64(roundness) / 20.0 - 3.0)
+  design = Design {
+    gas: Gas { ..gas.air, gamma: 1.25 + F64(stiffness) * 0.0045 },
+    mach: 1.1 + F64(speed) * 0.029,
+    throat_radius: 2.0 * radius / height,
+    lines: 50 + extra_lines / 4,
+  }
+
+  // Directions are taken over a hundredth of the throat's height, as rounding shows in less. They
+  // start that far past the arc, whose last few microns may have no point.
+  steepest = Nozzle(design).steepest_angle
+  span = height / 100.0
+  wall = smooth_cut(design, height).filter(point => point.x >= radius * steepest.sin() + span)
+  var start = wall[0], flattest = steepest
+  for point in wall {
+    if point.x - start.x < span { continue }
+
+    direction = (point.y - start.y).atan2(point.x - start.x)
+    expect (direction - flattest).to_degrees() < 0.1
+    flattest = min(flattest, direction)
+    start = point
+  }
 }
 
 // Each row has the percent and the degrees that README.md gives, for a smooth and a straight cut.
