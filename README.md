@@ -46,7 +46,8 @@ rejected, and 4 if the output can't be written.
 
 They're the upper wall, with x from the throat and y from the center line. Mirror it for the lower
 one. The last column names the characteristic that ends at that point, and is empty for the points
-that only trace the throat's arc. Cut a smooth curve through the points, and add your own tool offset.
+that only trace the throat's arc and the stretch just after it. Cut a smooth curve through the
+points, and add your own tool offset.
 
 ## How many lines
 How even the flow is depends on `--lines`, and on how the points are joined. An exit area that's
@@ -55,9 +56,9 @@ direction, for air and the default throat. The Mach number leaves out the tenth 
 
 | `--mach` | `--lines` | Cut as a smooth curve | Cut straight from point to point |
 |-|-|-|-|
-| 1.5 | 2 | 1.8%, 0.53° | 6.3%, 2.51° |
+| 1.5 | 2 | 1.2%, 0.58° | 6.3%, 2.52° |
 | 2 | 5 | 0.3%, 0.22° | 3.5%, 2.64° |
-| 3 | 10 | 0.3%, 0.16° | 2.2%, 1.87° |
+| 3 | 10 | 0.3%, 0.16° | 2.2%, 1.86° |
 | 3 | 20 | 0.1%, 0.04° | 1.6%, 0.76° |
 | 3 | 50 | under 0.1%, 0.01° | 0.4%, 0.25° |
 
@@ -76,8 +77,9 @@ straight one. Below 50, the report opens with a warning.
 - No characteristic is lost, and each one sent toward the wall is named by exactly one point of the
   contour, which is where it ends.
 - The contour starts at the throat and stops at the last characteristic. Every other point is one of
-  the 100 steps of the throat's arc, up to the wall's steepest angle. That the formula for the arc
-  gives the right circle, and that enough of its steps are kept, is only tested.
+  the 100 steps of the throat's arc, up to the wall's steepest angle, or one of those that are made
+  to lead out of it. That their formulas give the right places, and that enough of them are kept,
+  is only tested.
 - A net passes the check for crossings exactly when its lines run downstream, no corner of a line is
   on the wrong side of any other line of its family, and its wall points are in downstream order.
   The formula for which side a point is on is only tested.
@@ -104,10 +106,12 @@ straight one. Below 50, the report opens with a warning.
   - With 200 lines, cut straight: eight contours from Mach 1.5 to 8. Across the exit, the flow is
     within 0.1 degree of the axis, and within 0.5% of the target Mach number, or 1% behind a sharp
     corner.
-  - With 50 lines, cut smooth: eight contours from Mach 1.1 to 5, within 0.1 degree and 0.2%. That
-    Mach number, like those under "How many lines", leaves out the tenth of the exit by the wall,
-    where the solver's own losses gather.
+  - Cut smooth: eight contours of 50 lines from Mach 1.1 to 5, and three whose throat's radius is
+    0.2 mm or less, within 0.1 degree and 0.2%. That Mach number, like those under "How many
+    lines", leaves out the tenth of the exit by the wall, where the solver's own losses gather.
   - Nothing is marched above Mach 8, or above Mach 3 behind a sharp corner.
+- That a smooth cut never turns outward by 0.1 degree past the arc, for drawn designs of 50 to 75
+  lines, with throats from 1 to 100 mm and radii from 0.001 to 100 mm.
 - The gas relations, against published tables, and the shock's position, against a model built on
   the conservation laws, for drawn gases and speeds, with sharp and rounded throats. A weak shock on
   the throat's arc is within 0.001 mm and 0.5% of the arc's length of its place on the exact circle.

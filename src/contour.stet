@@ -29,9 +29,9 @@ pub spec fn opens_downstream(points: [WallPoint]) -> Bool {
 
 const arc_steps = 100
 
-// An arc's point that's closer than this to a neighbor is left out, since rounding would show as a
-// kink in a spline through them.
-const arc_gap: Millimeters = 0.002
+// A point that names no characteristic is left out if it's closer than this to a neighbor, since
+// rounding would show as a kink in a spline through them.
+const min_gap: Millimeters = 0.002
 
 pub type Uncuttable = too_large | too_small | narrows | rounded_off
 
@@ -50,7 +50,7 @@ pub fn Contour.new(shape: Nozzle, throat_height: Positive) -> Contour {
   }
 
   // It starts at the throat and stops where the last characteristic ends. Every point between that
-  // names none is on the arc, so there are no stray ones.
+  // names none is on the arc or leads out of it, so there are no stray ones.
   claim if succeeds {
     result.points[0].y == full_size(1.0, throat_height)
       and result.lip().characteristic == shape.design.lines
@@ -58,7 +58,9 @@ pub fn Contour.new(shape: Nozzle, throat_height: Positive) -> Contour {
 
   claim if succeeds {
     every point in result.points[1..] {
-      if point.characteristic is none { is_on_arc(point, shape, throat_height) }
+      if point.characteristic is none {
+        is_on_arc(point, shape, throat_height) or leads_out(point, shape, throat_height)
+      }
     }
   }
 
@@ -69,13 +71,13 @@ pub fn Contour.new(shape: Nozzle, throat_height: Positive) -> Contour {
 
   half_height = full_size(1.0, throat_height) else fail Uncuttable.too_large
   var points: List<WallPoint> = [WallPoint { x: 0, y: half_height, characteristic: none }]
-  arc = throat_arc(shape, throat_height)
+  unnamed = throat_arc(shape, throat_height) + lead_out(shape, throat_height)
   for at, line in shape.net.toward_wall {
     invariant points.size > 0 and if at > 0 { points[points.size - 1].characteristic == at }
 
     end = wall_point(end_of(line), throat_height, at + 1)
-    for point in arc {
-      if point.x - points[points.size - 1].x >= arc_gap and end.x - point.x >= arc_gap {
+    for point in unnamed {
+      if point.x - points[points.size - 1].x >= min_gap and end.x - point.x >= min_gap {
         points.push(point)
       }
     }
@@ -106,6 +108,20 @@ fn throat_arc(shape: Nozzle, throat_height: Positive) -> List<WallPoint> {
   }
 
   arc
+}
+
+fn lead_out(shape: Nozzle, throat_height: Positive) -> List<WallPoint> {
+  claim if succeeds {
+    every point in result {
+      point.characteristic is none and leads_out(point, shape, throat_height)
+    }
+  }
+
+  shape.lead_out().map(place => wall_point(place, throat_height, none))
+}
+
+spec fn leads_out(point: WallPoint, shape: Nozzle, throat_height: Positive) -> Bool {
+  any place in shape.lead_out() { is_at(point, place, throat_height) }
 }
 
 // The wall has turned there through a whole number of hundredths of its steepest angle.

@@ -62,6 +62,10 @@ test "the wall follows the throat's circle in small steps, and then only straigh
   longest_step = radius * shape.steepest_angle / 100.0 + 0.004
   var reached = 0.0
 
+  next_end = points.first_where(point => {
+    point.characteristic is not none and as_float(point.x) > arc_end
+  }) else panic("every characteristic ends on the arc")
+
   // The arc's own end may be too near a neighbor to be written, so slopes start from its true
   // place.
   var last_x = arc_end, last_y = height / 2.0 + radius * (1.0 - shape.steepest_angle.cos())
@@ -75,7 +79,12 @@ test "the wall follows the throat's circle in small steps, and then only straigh
     } else {
       // A wall that turned outward again would send a new wave. `slack` allows for the rounding.
       (slope, slack) = ((y - last_y) / (x - last_x), 2e-6 / (x - last_x))
-      expect point.characteristic is not none and slope <= last_slope + slack
+      expect slope <= last_slope + slack
+      if point.characteristic is none {
+        stretch = as_float(next_end.x) - arc_end
+        expect any halvings in 1..=10 { (x - arc_end).is_near(stretch / F64(1 << halvings), 1e-6) }
+      }
+
       last_x = x
       last_y = y
       last_slope = slope + slack

@@ -276,9 +276,9 @@ test "a coarser net leaves the flow as uneven as README.md says" {
   set_time_limit(120s)
 
   (mach, lines, smooth, straight) = each(
-    (1.5, 2, (1.8, 0.53), (6.3, 2.51)),
+    (1.5, 2, (1.2, 0.58), (6.3, 2.52)),
     (2.0, 5, (0.3, 0.22), (3.5, 2.64)),
-    (3.0, 10, (0.3, 0.16), (2.2, 1.87)),
+    (3.0, 10, (0.3, 0.16), (2.2, 1.86)),
     (3.0, 20, (0.1, 0.04), (1.6, 0.76)),
     (3.0, 50, (0.0, 0.01), (0.4, 0.25)),
   )

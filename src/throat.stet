@@ -9,6 +9,26 @@ pub fn Design.arc_point(self, angle: F64) -> Point {
   Point { x: @throat_radius * angle.sin(), y: 1.0 + @throat_radius * (1.0 - angle.cos()) }
 }
 
+// Points on the stretch of wall between the arc and the next characteristic's end, if it's over a
+// tenth as long as the arc. Without them, a spline would carry the direction of the arc's last step
+// into it. Each is twice as far out as the one before, on the parabola that continues the arc.
+pub fn Nozzle.lead_out(self) -> Line {
+  start = @design.arc_point(@steepest_angle)
+  end = @net.toward_wall.map(line => net.end_of(line)).first_where(point => point.x > start.x)
+    else return []
+  run = end.x - start.x
+  if not (0.0 < start.x < 10.0 * run) { return [] }
+
+  tangent_rise = run * @steepest_angle.tan()
+  sag = start.y + tangent_rise - end.y
+  List.filled_by(lead_out_steps, step => {
+    share = 0.5.powi(lead_out_steps - step)
+    Point { x: start.x + share * run, y: start.y + share * (tangent_rise - share * sag) }
+  })
+}
+
+const lead_out_steps = 10
+
 // The arc at `angle`, with the flow that it would have if this wave ended there.
 fn Design.arc_node(self, wave: Node, angle: F64) -> Node {
   carried = wave.flow.toward_wall
