@@ -84,6 +84,14 @@ test "a net gets a warning unless it has the 50 lines that were found to be enou
   })
 }
 
+test "the exit's area error is that of the rounded coordinates" with scenarios {
+  with_tool(() => {
+    // The throat and the lip are 50 and 84 millionths of a millimeter high, and not 50 and 84.375.
+    result = run_command("{bench} --mach 2 --lines 50 --throat-height 0.0001")
+    expect result.stdout.contains("0.0001680 mm (0.444% from the exact area)")
+  })
+}
+
 test "a supply that's too weak exits with 1, and still gets its coordinates" with scenarios {
   with_tool(() => {
     result = run_command("--mach 2 --throat-height 10 --width 25 --lines 5 -o wall.csv 150 176.1")
