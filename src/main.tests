@@ -3,7 +3,7 @@ import csv
 import server/scenarios {
   CommandResult, check_all_or_nothing, check_concurrent, read_file, run_command,
 }
-import ./shock_model { model_start, model_start_as_cut }
+import ./shock_model { model_shock, model_start, model_start_as_cut }
 
 // The options that most cases share.
 const bench = "--throat-height 10 --throat-radius 0 --width 25 --lines 5 --out wall.csv 800"
@@ -227,6 +227,27 @@ test "the marks, the figure to exceed, the verdict and the exit code agree with 
       expect result.exit_code == 1 and result.stdout.contains("\nNo, ")
       expect figure_after(result.stdout, "needs more than") == shown
     }
+  })
+}
+
+test "the report's length, height and area error describe the file" (
+  speed: Percent,
+  roundness: Percent,
+  size: Percent,
+) with scenarios {
+  mach = 1.2 + F64(speed) * 0.015
+  height = 10.0.pow(F64(size) / 16.0 - 3.3)
+  sizes = "--throat-height {height} --throat-radius {height * F64(roundness - 1) / 20.0}"
+  with_tool(() => {
+    report_text = run_command("{bench} --mach {mach} {sizes} --lines 12").stdout
+    text = read_file("wall.csv") else panic("it wasn't written")
+    points = csv.decode<contour.WallPoint>(text, ',')
+    (throat, lip) = (points[0], points[points.size - 1])
+    expect (figure_after(report_text, "length") / F64(lip.x)).is_near(1.0, 5e-4)
+    expect (figure_after(report_text, "exit height") / F64(lip.y)).is_near(2.0, 1e-3)
+
+    error = F64(lip.y) / F64(throat.y) / model_shock(1.4, mach, mach).0 - 1.0
+    expect report_text.contains("({(error.abs() * 100.0).to_fixed(3)}% from the exact area)")
   })
 }
 
