@@ -22,7 +22,7 @@ fn coarse_warning(shape: Nozzle) -> Text {
 }
 
 fn summary(shape: Nozzle, wall: Contour, tunnel: Tunnel) -> Text {
-  area_error = (shape.area_error.abs() * 100.0).to_fixed(3)
+  area_error = (shape.design.area_error(wall.area_ratio()).abs() * 100.0).to_fixed(3)
   exit_temperature = tunnel.temperature * tunnel.gas.temperature_ratio(tunnel.mach)
   """
     Flat nozzle for Mach {tunnel.mach}, from {shape.design.lines} characteristics
