@@ -5,6 +5,13 @@
   handful of lines, a wall can pass every check and still be several percent off in Mach number, so
   it doesn't meet rule 1. Such nets are what textbooks work by hand, so they're still accepted, but
   any net of fewer than 50 lines gets a warning.
+- **Should a tiny throat be rejected sooner?** Rounding to 0.000001 mm roughens its wall, which
+  matters most near Mach 1, where the 1% check on the exit's area says little. A 0.05 mm throat at
+  Mach 1.05 is over 1% off in Mach number, with no warning. That's far below a bench tunnel's size,
+  so it's accepted.
+- **Should a characteristic that leans upstream be rejected?** It is, since the check for crossings
+  needs lines that run downstream, though the spec only rejects crossings. It takes a very steep
+  wall, as at Mach 6.8 with a gamma of 1.1. More lines don't help there, but a larger radius does.
 - **Is the nozzle flat or round?** It's taken to be flat, as most bench tunnels are: two mirrored
   walls between parallel side plates. Its contour is wrong for a nozzle turned on a lathe.
 - **Is an overexpanded pressure usable?** Yes, since ideally its shocks are outside the nozzle. But
@@ -26,6 +33,8 @@
 - A shock that stands exactly in the exit counts as inside.
 - A usable pressure has to start both the exact nozzle and the one that's cut, whose exit area may
   be up to 1% off. If it starts only the exact one, its shock is reported at the lip.
+- The choking and matched pressures, the subsonic mass flow and a shock's Mach number are the exact
+  nozzle's. The exit's height and area error are those of the rounded coordinates.
 - A pressure that gives no flow, or only subsonic flow, is unusable too.
 - A jet is called matched when its pressure is within 1% of the back pressure.
 - The printed pressure at which the shock leaves is rounded up, so anything above it is usable.

@@ -35,7 +35,8 @@ coordinates, and says which of your supply pressures can run it.
 | `--lines` | 200 | The number of characteristics in each family, from 2 to 1,000 |
 
 It exits with 0 if a pressure is usable, 1 if none is, 2 for a bad command line, 3 if the design is
-rejected, and 4 if the output can't be written.
+rejected, and 4 if the output can't be written. A closed pipe gives 141. The coordinates are saved
+before the report is printed, so they're there even if the report is lost.
 
 ## The coordinates
     x_mm,y_mm,characteristic
@@ -93,7 +94,8 @@ straight one. Below 50, the report opens with a warning.
 - A shock that's placed inside is between the throat and the lip, and its row says UNUSABLE.
 - Every pressure that you give goes to the report, in order, worked out for the wall that was saved.
   The verdict says "Yes", and a run that finishes is given exit code 0, exactly when one is usable.
-  That the options reach the gas and the tunnel, and that each row is printed, is only tested.
+  That the options reach the gas and the tunnel, and that the printed report has each row and
+  that verdict, is only tested.
 
 **Checked on every run,** with a proof that no contour is made without the check
 - No two lines of one family cross.
@@ -121,4 +123,4 @@ straight one. Below 50, the report opens with a warning.
 - The printed marks, the "shock leaves above" figure, the verdict and the exit code, against that
   model too, by running the command on drawn designs and lists of pressures.
 - That ordinary designs are accepted, the scaling to millimeters, the mass flow, the text of the
-  file and the report, the other exit codes, and that a crash never leaves half a file.
+  file and the report, exit codes 2 to 4, and that a crash never leaves half a file.
