@@ -8,6 +8,9 @@ import ./shock_model { model_shock, model_start, model_start_as_cut }
 // The options that most cases share.
 const bench = "--throat-height 10 --throat-radius 0 --width 25 --lines 5 --out wall.csv 800"
 
+// The same sizes, with the default lines and radius.
+const by_default = "--throat-height 10 --width 25 --out wall.csv"
+
 fn with_tool(scene: fn()) {
   scenarios.run(main, autostart: false, files: [("wall.csv", "an earlier design\n")], scene)
 }
@@ -56,6 +59,7 @@ test "each pressure gets a row, in the order given" with scenarios {
     Supply pressures for a back pressure of 101.325 kPa, all absolute
       throat chokes at   111.5 kPa
       shock leaves above 176.2 kPa
+      open jet needs     317.2 kPa
       jet is matched at  792.8 kPa
 
      kPa     kg/s  verdict   flow
@@ -68,11 +72,134 @@ test "each pressure gets a row, in the order given" with scenarios {
     1000   0.5901  usable    expands further outside the exit
 
     Yes, the supply can run this nozzle. Its lowest usable pressure is 200 kPa.
+    An open jet may separate at that pressure. The lowest that holds one is 500 kPa.
 
     """
   with_tool(() => {
     expect run_command("{bench} --mach 2 90 105 150 200 500 1000")
       == CommandResult { stdout: expected }
+  })
+}
+
+const mach_two_summary = """
+  Flat nozzle for Mach 2, from 200 characteristics
+    length             29.49 mm
+    exit height        16.87 mm (0.000% from the exact area)
+    steepest wall      12.95 degrees
+    exit temperature   162.9 K
+
+  Supply pressures for a back pressure of 101.325 kPa, all absolute
+    throat chokes at   111.5 kPa
+    shock leaves above 176.2 kPa
+    open jet needs     317.2 kPa
+    jet is matched at  792.8 kPa
+
+  """
+
+test "a Yes that may separate names the lowest pressure that holds an open jet" with scenarios {
+  expected = """
+    {mach_two_summary}
+    kPa     kg/s  verdict   flow
+    105  0.03964  UNUSABLE  subsonic throughout
+    150  0.08852  UNUSABLE  shock inside at x = 14.10 mm, Mach 1.831
+    200   0.1180  usable    strong shocks at the lip; an open jet may separate
+    500   0.2951  usable    oblique shocks outside the exit
+    800   0.4721  usable    matched, with no shock
+
+    Yes, the supply can run this nozzle. Its lowest usable pressure is 200 kPa.
+    An open jet may separate at that pressure. The lowest that holds one is 500 kPa.
+
+    """
+  with_tool(() => {
+    expect run_command("{by_default} --mach 2 105 150 200 500 800")
+      == CommandResult { stdout: expected }
+  })
+}
+
+test "if no pressure holds an open jet, a Yes says what one needs" with scenarios {
+  expected = """
+    {mach_two_summary}
+    kPa    kg/s  verdict  flow
+    200  0.1180  usable   strong shocks at the lip; an open jet may separate
+    300  0.1770  usable   strong shocks at the lip; an open jet may separate
+
+    Yes, the supply can run this nozzle. Its lowest usable pressure is 200 kPa.
+    An open jet may separate at every usable pressure, and needs more than 317.2 kPa.
+
+    """
+  with_tool(() => {
+    expect run_command("{by_default} --mach 2 200 300") == CommandResult { stdout: expected }
+  })
+}
+
+test "the pressure that holds an open jet is found in any order, however close" with scenarios {
+  expected = """
+    {mach_two_summary}
+      kPa    kg/s  verdict  flow
+      800  0.4721  usable   matched, with no shock
+    317.2  0.1872  usable   oblique shocks outside the exit
+    317.1  0.1871  usable   strong shocks at the lip; an open jet may separate
+
+    Yes, the supply can run this nozzle. Its lowest usable pressure is 317.1 kPa.
+    An open jet may separate at that pressure. The lowest that holds one is 317.2 kPa.
+
+    """
+  with_tool(() => {
+    expect run_command("{by_default} --mach 2 800 317.2 317.1")
+      == CommandResult { stdout: expected }
+  })
+}
+
+test "at a low speed an open jet needs no more than the shock does, and Yes stands alone"
+    with scenarios {
+  expected = """
+    Flat nozzle for Mach 1.3, from 200 characteristics
+      length             9.234 mm
+      exit height        10.66 mm (0.000% from the exact area)
+      steepest wall      3.085 degrees
+      exit temperature   219.1 K
+
+    Supply pressures for a back pressure of 101.325 kPa, all absolute
+      throat chokes at   146.2 kPa
+      shock leaves above 155.6 kPa
+      open jet needs     155.6 kPa
+      jet is matched at  280.7 kPa
+
+    kPa     kg/s  verdict   flow
+    150  0.08852  UNUSABLE  shock inside at x = 3.918 mm, Mach 1.218
+    156  0.09206  usable    oblique shocks outside the exit
+
+    Yes, the supply can run this nozzle. Its lowest usable pressure is 156 kPa.
+
+    """
+  with_tool(() => {
+    expect run_command("{by_default} --mach 1.3 150 156") == CommandResult { stdout: expected }
+  })
+}
+
+test "a No stands alone, though the report gives what an open jet needs" with scenarios {
+  expected = """
+    Flat nozzle for Mach 5, from 200 characteristics
+      length             780.4 mm
+      exit height        250.0 mm (0.008% from the exact area)
+      steepest wall      35.72 degrees
+      exit temperature   48.86 K
+
+    Supply pressures for a back pressure of 101.325 kPa, all absolute
+      throat chokes at   101.4 kPa
+      shock leaves above 1849 kPa
+      open jet needs     21445 kPa
+      jet is matched at  53610 kPa
+
+     kPa    kg/s  verdict   flow
+    1500  0.8852  UNUSABLE  shock inside at x = 369.5 mm, Mach 4.783
+
+    No, the supply can't run this nozzle, which needs more than 1849 kPa.
+
+    """
+  with_tool(() => {
+    expect run_command("{by_default} --mach 5 1500")
+      == CommandResult { exit_code: 1, stdout: expected }
   })
 }
 
