@@ -3,7 +3,7 @@ import csv
 import server/scenarios {
   CommandResult, check_all_or_nothing, check_concurrent, read_file, run_command,
 }
-import ./shock_model { model_shock, model_start, model_start_as_cut }
+import ./shock_model { model_match, model_shock, model_start, model_start_as_cut }
 
 // The options that most cases share.
 const bench = "--throat-height 10 --throat-radius 0 --width 25 --lines 5 --out wall.csv 800"
@@ -308,7 +308,7 @@ test "two runs at once don't mix their walls" with scenarios {
 
 type Percent = Int where 1 <= it <= 99
 
-// Each is a supply pressure, as a share of the one that starts the nozzle.
+// Each is a supply pressure, as a share of the one that starts the nozzle or holds an open jet.
 table Supply | share: F64 {
   far_short  | 0.1
   short      | 0.9
@@ -353,6 +353,45 @@ test "the marks, the figure to exceed, the verdict and the exit code agree with 
     } else {
       expect result.exit_code == 1 and result.stdout.contains("\nNo, ")
       expect figure_after(result.stdout, "needs more than") == shown
+    }
+  })
+}
+
+test "what the report says of an open jet agrees with a model" (
+  speed: Percent,
+  stiffness: Percent,
+  back: Percent,
+  supplies: Supplies,
+) with scenarios {
+  (mach, gamma) = (1.1 + F64(speed) * 0.02, 1.25 + F64(stiffness) * 0.0045)
+  design = "{by_default} --mach {mach} --gamma {gamma} --back-pressure {back} --lines 12"
+  with_tool(() => {
+    expect run_command("{design} 1e6").exit_code == 0
+    text = read_file("wall.csv") else panic("it wasn't written")
+    as_cut = model_start_as_cut(gamma, csv.decode<contour.WallPoint>(text, ','))
+    start = F64(back) * max(model_start(gamma, mach), as_cut)
+    needed = max(start, 0.4 * F64(back) * model_match(gamma, mach))
+    pressures = supplies.map(drawn => needed * drawn.share)
+
+    report_text = run_command("{design} {pressures.map(kpa => "{kpa}").join(" ")}").stdout
+    shown = figure_after(report_text, "open jet needs")
+    expect needed * (1.0 - 1e-9) <= shown <= needed * 1.0011
+    if needed == start {
+      expect shown == figure_after(report_text, "shock leaves above")
+    }
+
+    separating = pressures.count(kpa => start < kpa < needed)
+    expect report_text.count("; an open jet may separate\n") == separating
+
+    last_line = report_text.lines().last() else panic("nothing was printed")
+    if separating == 0 {
+      expect last_line.starts_with("Yes, ") or last_line.starts_with("No, ")
+    } else if pressures.filter(kpa => kpa > needed).min() is some(lowest) {
+      expect last_line
+        == "An open jet may separate at that pressure. The lowest that holds one is {lowest} kPa."
+    } else {
+      expect last_line.starts_with("An open jet may separate at every usable pressure, and ")
+      expect figure_after(last_line, "needs more than") == shown
     }
   })
 }

@@ -68,6 +68,15 @@ fn describe(regime: Regime) -> Text {
 fn verdict(wall: Contour, tunnel: Tunnel, runs: [Run]) -> Text {
   claim result.starts_with("Yes") == any run in runs { is_usable(run.regime) }
 
+  // A "Yes" never stands alone if the pressure that it names may separate.
+  claim if supply.lowest_usable(runs) is some(lowest) {
+    every run in runs {
+      if run.pressure == lowest and run.regime is :may_separate {
+        result.contains("An open jet may separate at ")
+      }
+    }
+  }
+
   if supply.lowest_usable(runs) is some(pressure) {
     return "Yes, the supply can run this nozzle. Its lowest usable pressure is {pressure} kPa."
   }

@@ -53,3 +53,6 @@ pub fn model_start(gamma: F64, mach: F64) -> F64 { model_shock(gamma, mach, mach
 pub fn model_start_as_cut(gamma: F64, points: [WallPoint]) -> F64 {
   model_start(gamma, model_mach(gamma, F64(points[points.size - 1].y) / F64(points[0].y)))
 }
+
+// The supply pressure at which the jet leaves at the back pressure, over the back pressure.
+pub fn model_match(gamma: F64, mach: F64) -> F64 { model_expansion(gamma, mach).0.pow(-gamma) }
