@@ -14,10 +14,6 @@
   wall, as at Mach 6.8 with a gamma of 1.1. More lines don't help there, but a larger radius does.
 - **Is the nozzle flat or round?** It's taken to be flat, as most bench tunnels are: two mirrored
   walls between parallel side plates. Its contour is wrong for a nozzle turned on a lathe.
-- **Is an overexpanded pressure usable?** Yes, since ideally its shocks are outside the nozzle. But
-  a real open jet tends to leave the wall once the exit pressure is under 0.4 of the back pressure,
-  which lets those shocks in. Whether it does depends on the test section, which isn't an input, so
-  such a pressure stays usable and gets a warning.
 - **Does "can run it" include the flow rate?** Only pressures are given, so they alone decide. The
   mass flow is printed, to be compared with what the compressor or the tank can give.
 
@@ -28,6 +24,8 @@
 4. I never get coordinates from a net whose lines of the same family cross.
 5. A pressure that leaves a shock inside the nozzle is marked unusable.
 6. I'm told that my supply can run the nozzle exactly when one of its pressures is usable.
+7. Any pressure above the printed "open jet needs" figure is usable, and isn't marked "may separate".
+8. I'm never given a bare "Yes" when the pressure that it names may separate.
 
 ## Other rules
 - A shock that stands exactly in the exit counts as inside.
@@ -38,6 +36,12 @@
 - A pressure that gives no flow, or only subsonic flow, is unusable too.
 - A jet is called matched when its pressure is within 1% of the back pressure.
 - The printed pressure at which the shock leaves is rounded up, so anything above it is usable.
+- A pressure that starts the nozzle, but is under 0.4 of the matched one, is marked "may separate".
+  It's still usable, since it starts a closed test section.
+- "Open jet needs" is the higher of the pressure at which the shock leaves and 0.4 of the matched
+  one. It's rounded up in the same way, so at low speeds the two figures are the same.
+- If the lowest usable pressure may separate, a line after "Yes" names the lowest usable one that
+  doesn't, or gives the "open jet needs" figure if there's none. Nothing else follows a verdict.
 - Pressures are reported in the order given, repeats included.
 - The coordinates are written even if no pressure is usable, and replace any file of that name.
 - A rejected design prints no report, and leaves the file as it was.

@@ -15,6 +15,7 @@ coordinates, and says which of your supply pressures can run it.
     Supply pressures for a back pressure of 101.325 kPa, all absolute
       throat chokes at   111.5 kPa
       shock leaves above 176.2 kPa
+      open jet needs     317.2 kPa
       jet is matched at  792.8 kPa
 
     kPa     kg/s  verdict   flow
@@ -25,6 +26,10 @@ coordinates, and says which of your supply pressures can run it.
     800   0.4721  usable    matched, with no shock
 
     Yes, the supply can run this nozzle. Its lowest usable pressure is 200 kPa.
+    An open jet may separate at that pressure. The lowest that holds one is 500 kPa.
+
+A closed test section needs more than "shock leaves above", and an open jet more than "open jet
+needs". A pressure between the two is usable, but is marked "may separate".
 
 | Option | Default | What it sets |
 |-|-|-|
@@ -70,7 +75,8 @@ straight one. Below 50, the report opens with a warning.
 - The flow is inviscid, and sonic right across the throat. Add your own contraction upstream, and
   your own allowance for the boundary layer.
 - The shock is a normal one in one-dimensional flow. A real tunnel needs some margin over the
-  pressure at which it leaves, and an open jet that's marked "may separate" needs a lot.
+  pressure at which it leaves.
+- That an open jet holds above 0.4 of the matched pressure is Summerfield's rule of thumb.
 - The gas is perfect and dry. Check the exit temperature against condensation.
 
 ## What's proved, checked and tested
@@ -91,6 +97,12 @@ straight one. Below 50, the report opens with a warning.
 - Any pressure above the figure that's made for "shock leaves above" is usable. That the figure was
   rounded up is checked on every run, by reading its text back. That it's no higher than it has to
   be, and its place in the report, are only tested.
+- Any pressure above the figure that's made for "open jet needs" is usable, and isn't one that may
+  separate. Its rounding is checked in the same way. That it's no higher than it has to be, its place
+  in the report, the matched pressure and the words in each row are only tested.
+- If the lowest usable pressure may separate, the verdict says that an open jet may. The lowest that
+  holds one is found whenever there is one. That the verdict names it, or else gives the figure, and
+  that it adds nothing in other cases, is only tested.
 - A shock that's placed inside is between the throat and the lip, and its row says UNUSABLE.
 - Every pressure that you give goes to the report, in order, worked out for the wall that was saved.
   The verdict says "Yes", and a run that finishes is given exit code 0, exactly when one is usable.
@@ -120,7 +132,8 @@ straight one. Below 50, the report opens with a warning.
 - The choking and starting pressures, against the same model, to one part in a billion, for drawn
   gases and speeds. Just short of the start a shock is inside, and just past it the pressure is
   usable. The start is the higher of the exact nozzle's and that of the wall as it's written.
-- The printed marks, the "shock leaves above" figure, the verdict and the exit code, against that
-  model too, by running the command on drawn designs and lists of pressures.
+- The printed marks, the "shock leaves above" and "open jet needs" figures, the verdict, the line
+  after it and the exit code, against that model too, by running the command on drawn designs and
+  lists of pressures.
 - That ordinary designs are accepted, the scaling to millimeters, the mass flow, the text of the
   file and the report, exit codes 2 to 4, and that a crash never leaves half a file.

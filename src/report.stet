@@ -34,6 +34,7 @@ fn summary(shape: Nozzle, wall: Contour, tunnel: Tunnel) -> Text {
     Supply pressures for a back pressure of {tunnel.back_pressure} kPa, all absolute
       throat chokes at   {figure(tunnel.choking_pressure())} kPa
       shock leaves above {needed_pressure(wall, tunnel)} kPa
+      open jet needs     {open_jet_pressure(wall, tunnel)} kPa
       jet is matched at  {figure(tunnel.matched_pressure())} kPa
 
     """
@@ -78,23 +79,46 @@ fn verdict(wall: Contour, tunnel: Tunnel, runs: [Run]) -> Text {
   }
 
   if supply.lowest_usable(runs) is some(pressure) {
-    return "Yes, the supply can run this nozzle. Its lowest usable pressure is {pressure} kPa."
+    yes = "Yes, the supply can run this nozzle. Its lowest usable pressure is {pressure} kPa."
+    may_separate = runs.any(run => run.pressure == pressure and run.regime is :may_separate)
+    return if may_separate { "{yes}\n{open_jet_caution(wall, tunnel, runs)}" } else { yes }
   }
 
   "No, the supply can't run this nozzle, which needs more than {needed_pressure(wall, tunnel)} kPa."
 }
 
-// The figure above which the shock leaves. Within a hair of Mach 1, rounding errors can put the
-// choking pressure above the starting one.
+fn open_jet_caution(wall: Contour, tunnel: Tunnel, runs: [Run]) -> Text {
+  claim result.starts_with("An open jet may separate at ")
+
+  if supply.lowest_holding_jet(runs) is some(pressure) {
+    return "An open jet may separate at that pressure. The lowest that holds one is {pressure} kPa."
+  }
+
+  needed = open_jet_pressure(wall, tunnel)
+  "An open jet may separate at every usable pressure, and needs more than {needed} kPa."
+}
+
+// The figure above which the shock leaves.
 fn needed_pressure(wall: Contour, tunnel: Tunnel) -> Text {
   // Any pressure above the figure, as it's printed, is usable.
   claim result.to_float() is some(shown) and every pressure: Positive {
     if pressure > shown { is_usable(tunnel.run(wall, pressure).regime) }
   }
 
-  rounded_up(
-    max(tunnel.starting_pressure(wall), max(tunnel.choking_pressure(), tunnel.back_pressure))
-  )
+  rounded_up(tunnel.usable_above(wall))
+}
+
+// The figure above which an open jet holds.
+fn open_jet_pressure(wall: Contour, tunnel: Tunnel) -> Text {
+  // Any pressure above the figure, as it's printed, is usable and isn't marked "may separate".
+  claim result.to_float() is some(shown) and every pressure: Positive {
+    if pressure > shown {
+      is_usable(tunnel.run(wall, pressure).regime)
+        and tunnel.run(wall, pressure).regime is not :may_separate
+    }
+  }
+
+  rounded_up(max(tunnel.usable_above(wall), tunnel.separation_pressure()))
 }
 
 // How many decimal places show four significant digits.

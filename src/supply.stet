@@ -55,8 +55,27 @@ fn Tunnel.exit_shock_pressure(self, mach: F64) -> F64 {
   @back_pressure / @gas.pressure_ratio(mach) / @gas.shock_pressure_jump(mach)
 }
 
+// Any higher supply pressure is usable. Within a hair of Mach 1, rounding errors can put the
+// choking pressure above the starting one.
+pub fn Tunnel.usable_above(self, wall: Contour) -> F64 {
+  max(@starting_pressure(wall), max(@choking_pressure(), @back_pressure))
+}
+
 // The supply pressure at which the jet leaves at the back pressure.
 pub fn Tunnel.matched_pressure(self) -> F64 { @back_pressure / @gas.pressure_ratio(@mach) }
+
+// No higher supply pressure leaves an open jet that may separate.
+pub fn Tunnel.separation_pressure(self) -> F64 {
+  require @matched_pressure() > 0.0  // It always is, but the prover can't follow `exp`.
+
+  claim every pressure: Positive {
+    if pressure > result {
+      jet_regime(pressure / @matched_pressure()) is not :may_separate
+    }
+  }
+
+  separation_ratio * @matched_pressure()
+}
 
 pub fn Tunnel.run(self, wall: Contour, pressure: Positive) -> Run {
   claim result.pressure == pressure
@@ -128,3 +147,17 @@ pub fn lowest_usable(runs: [Run]) -> Positive? {
 
   runs.filter(run => is_usable(run.regime)).min_by(run => run.pressure)?.pressure
 }
+
+// The lowest usable pressure at which an open jet stays on the wall.
+pub fn lowest_holding_jet(runs: [Run]) -> Positive? {
+  claim (result is none) == every run in runs { not holds_jet(run) }
+  claim if result is some(lowest) {
+    (any run in runs { run.pressure == lowest and holds_jet(run) }) and every run in runs {
+      if holds_jet(run) { lowest <= run.pressure }
+    }
+  }
+
+  lowest_usable(runs.filter(run => run.regime is not :may_separate))
+}
+
+spec fn holds_jet(run: Run) -> Bool { run.regime is :overexpanded | :matched | :underexpanded }
