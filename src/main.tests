@@ -268,6 +268,18 @@ test "a rejected design leaves the file alone" with scenarios {
   })
 }
 
+test "a net that leans upstream is rejected, with the advice to round its throat" with scenarios {
+  design = "{by_default} --mach 6.8 --gamma 1.1"
+  with_tool(() => {
+    result = run_command("{design} 1e9")
+    expect result.exit_code == 3 and result.stdout == ""
+    expect result.stderr.ends_with(
+      "run downstream. Try a larger --throat-radius, more --lines or a lower --mach.\n"
+    )
+    expect run_command("{design} --throat-radius 100 1e9").exit_code == 0
+  })
+}
+
 test "a number out of range is refused by its option's name" with scenarios {
   (option, value) = each(
     ("--mach", "1"),
