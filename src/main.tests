@@ -280,6 +280,29 @@ test "a net that leans upstream is rejected, with the advice to round its throat
   })
 }
 
+// The walls are steep enough for lines of either family to lean upstream.
+test "taking a steep net's advice gets it accepted, without giving up its speed" (
+  speed: Percent,
+  stiffness: Percent,
+  roundness: Percent,
+) with scenarios {
+  gas_options = "--mach {6.0 + F64(speed) * 0.008} --gamma {1.05 + F64(stiffness) * 0.0005}"
+  design = "{by_default} {gas_options} --lines 40 --throat-radius {F64(roundness - 1) / 50.0} 1e15"
+  with_tool(() => {
+    refusal = run_command(design)
+    expect refusal.exit_code == 3
+
+    lines = if refusal.stderr.contains("more --lines") { "--lines 100" } else { "" }
+    radius = if refusal.stderr.contains("larger --throat-radius") {
+      "--throat-radius 400"
+    } else {
+      ""
+    }
+
+    expect run_command("{design} {lines} {radius}").exit_code == 0
+  })
+}
+
 test "a number out of range is refused by its option's name" with scenarios {
   (option, value) = each(
     ("--mach", "1"),
