@@ -9,9 +9,6 @@
   matters most near Mach 1, where the 1% check on the exit's area says little. A 0.05 mm throat at
   Mach 1.05 is over 1% off in Mach number, with no warning. That's far below a bench tunnel's size,
   so it's accepted.
-- **Should a characteristic that leans upstream be rejected?** It is, since the check for crossings
-  needs lines that run downstream, though the spec only rejects crossings. It takes a very steep
-  wall, as at Mach 6.8 with a gamma of 1.1. More lines don't help there, but a larger radius does.
 - **Is the nozzle flat or round?** It's taken to be flat, as most bench tunnels are: two mirrored
   walls between parallel side plates. Its contour is wrong for a nozzle turned on a lathe.
 - **Does "can run it" include the flow rate?** Only pressures are given, so they alone decide. The
@@ -45,6 +42,8 @@
 - Pressures are reported in the order given, repeats included.
 - The coordinates are written even if no pressure is usable, and replace any file of that name.
 - A rejected design prints no report, and leaves the file as it was.
+- A net is rejected if a characteristic doesn't run downstream, as happens with a very steep wall.
+  That refusal alone suggests a larger throat radius, ahead of more lines or a lower Mach number.
 - A net is too coarse, and is rejected, if every wave gets back to the throat's arc before the next
   one leaves it.
 - Coordinates are rounded to 0.000001 mm. A design is rejected if two wall points would merge, or if

@@ -135,5 +135,7 @@ straight one. Below 50, the report opens with a warning.
 - The printed marks, the "shock leaves above" and "open jet needs" figures, the verdict, the line
   after it and the exit code, against that model too, by running the command on drawn designs and
   lists of pressures.
+- That a net whose lines lean upstream is accepted with the larger radius and the extra lines that
+  its refusal suggests, for drawn designs from Mach 6 to 6.8 with a gamma from 1.05 to 1.1.
 - That ordinary designs are accepted, the scaling to millimeters, the mass flow, the text of the
   file and the report, exit codes 2 to 4, and that a crash never leaves half a file.

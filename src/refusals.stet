@@ -5,6 +5,9 @@ import ./nozzle { TooCoarse }
 
 const advice = "Try more --lines or a lower --mach."
 
+// A line leans upstream where the wall is very steep, and a rounder throat makes it less so.
+const steep_advice = "Try a larger --throat-radius, more --lines or a lower --mach."
+
 pub fn for_flaw(flaw: Flaw) -> Text {
   reason = match flaw {
     :crossing(family, earlier, later) =>
@@ -14,7 +17,8 @@ pub fn for_flaw(flaw: Flaw) -> Text {
     :wall_turns_back => "its wall points aren't in downstream order"
   }
 
-  "the net is rejected, because {reason}. {advice}"
+  remedy = if flaw is :turns_back(_, _) { steep_advice } else { advice }
+  "the net is rejected, because {reason}. {remedy}"
 }
 
 pub fn for_coarse_net(sign: TooCoarse) -> Text {
@@ -36,4 +40,6 @@ pub table for_contour(reason: Uncuttable) -> Str {
 }
 
 expect for_flaw(:crossing(:toward_wall, 3, 5))
-  .starts_with("the net is rejected, because characteristics 3 and 5 toward the wall cross.")
+  == "the net is rejected, because characteristics 3 and 5 toward the wall cross. {advice}"
+
+expect for_flaw(:wall_turns_back).ends_with("order. Try more --lines or a lower --mach.")
