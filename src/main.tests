@@ -48,7 +48,7 @@ test "the throat's radius is twice its height unless it's given" with scenarios 
 test "each pressure gets a row, in the order given" with scenarios {
   expected = """
     WARNING: a wall from only 5 characteristics may leave the flow uneven.
-    Use --lines 50 or more for one that you'll cut.
+    Use --lines 50 or more if you'll cut a smooth curve, or 200 if you'll cut straight.
 
     Flat nozzle for Mach 2, from 5 characteristics
       length             24.13 mm
@@ -200,6 +200,36 @@ test "a No stands alone, though the report gives what an open jet needs" with sc
   with_tool(() => {
     expect run_command("{by_default} --mach 5 1500")
       == CommandResult { exit_code: 1, stdout: expected }
+  })
+}
+
+test "a coarse net's warning says how many lines each kind of cut takes" with scenarios {
+  expected = """
+    WARNING: a wall from only 20 characteristics may leave the flow uneven.
+    Use --lines 50 or more if you'll cut a smooth curve, or 200 if you'll cut straight.
+
+    Flat nozzle for Mach 3, from 20 characteristics
+      length             97.12 mm
+      exit height        42.38 mm (0.071% from the exact area)
+      steepest wall      23.54 degrees
+      exit temperature   104.7 K
+
+    Supply pressures for a back pressure of 10 kPa, all absolute
+      throat chokes at   10.13 kPa
+      shock leaves above 35.57 kPa
+      open jet needs     147.0 kPa
+      jet is matched at  367.3 kPa
+
+    kPa     kg/s  verdict   flow
+     30  0.01770  UNUSABLE  shock inside at x = 52.25 mm, Mach 2.851
+    147  0.08675  usable    oblique shocks outside the exit
+
+    Yes, the supply can run this nozzle. Its lowest usable pressure is 147 kPa.
+
+    """
+  with_tool(() => {
+    expect run_command("{by_default} --mach 3 --back-pressure 10 --lines 20 30 147")
+      == CommandResult { stdout: expected }
   })
 }
 
