@@ -4,7 +4,9 @@
 import ./contour { Contour, as_float }
 import ./gas { Gas }
 import ./geometry { Line, Point }
-import ./nozzle { Design, Nozzle }
+import ./nozzle { Design, LineCount, Nozzle }
+import ./report
+import ./supply { Tunnel }
 
 // With fewer cells, the march itself loses enough pressure along the wall to show at Mach 4.
 const cell_count = 400
@@ -223,6 +225,35 @@ test "50 lines are enough, if the wall is cut smooth" {
   design = Design { gas: Gas { ..gas.air, gamma }, mach, throat_radius, lines: 50 }
   worst = unevenness(smooth_cut(design), mach, gamma)
   expect worst.core_speed < 0.002 and worst.degrees < 0.1
+}
+
+// The counts that a coarse net's warning recommends, in the order that it gives them.
+fn advised_lines(coarse: Design) -> List<LineCount> {
+  shape = Nozzle(coarse)
+  tunnel = Tunnel {
+    gas: coarse.gas,
+    mach: coarse.mach,
+    throat_area: 2.5e-4,
+    temperature: 300.0,
+    back_pressure: 100.0,
+  }
+
+  text = report.text(shape, Contour(shape, 10.0), tunnel, [])
+  text.lines()[1].words().filter_map(word => LineCount.of(try word.to_int()))
+}
+
+test "the lines that the warning advises give even flow, for either kind of cut" {
+  set_time_limit(120s)
+
+  mach = each(1.5, 3.0, 5.0)
+  coarse = Design { gas: gas.air, mach, throat_radius: 4.0, lines: 40 }
+  counts = advised_lines(coarse)
+  wall = each(
+    smooth_cut(Design { ..coarse, lines: counts[0] }),
+    straight_cut(Design { ..coarse, lines: counts[counts.size - 1] }),
+  )
+  worst = unevenness(wall, mach, 1.4)
+  expect worst.speed < 0.01 and worst.degrees < 0.1
 }
 
 test "a throat that's only just rounded gives even flow too, if the wall is cut smooth" {
