@@ -123,6 +123,8 @@ straight one. Below 50, the report opens with a warning.
   - Cut smooth: eight contours of 50 lines from Mach 1.1 to 5, and three whose throat's radius is
     0.2 mm or less, within 0.1 degree and 0.2%. That Mach number, like those under "How many
     lines", leaves out the tenth of the exit by the wall, where the solver's own losses gather.
+  - With the lines that the warning advises for each kind of cut: air at Mach 1.5, 3 and 5, within
+    1% and 0.1 degree.
   - Nothing is marched above Mach 8, or above Mach 3 behind a sharp corner.
 - That a smooth cut never turns outward by 0.1 degree past the arc, for drawn designs of 50 to 75
   lines, with throats from 1 to 100 mm and radii from 0.001 to 100 mm.

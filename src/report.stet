@@ -16,7 +16,7 @@ const enough_lines = 50
 fn coarse_warning(shape: Nozzle) -> Text {
   """
     WARNING: a wall from only {shape.design.lines} characteristics may leave the flow uneven.
-    Use --lines {enough_lines} or more for one that you'll cut.
+    Use --lines {enough_lines} or more if you'll cut a smooth curve, or 200 if you'll cut straight.
 
     """
 }
