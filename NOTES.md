@@ -1,30 +1,30 @@
 # Notes
 
 ## Open questions
-- **How even is "even", and should a coarse net be rejected?** The spec gives no tolerance. With a
-  handful of lines, a wall can pass every check and still be several percent off in Mach number, so
-  it doesn't meet rule 1. Such nets are what textbooks work by hand, so they're still accepted, but
-  any net of fewer than 50 lines gets a warning.
-- **Should a tiny throat be rejected sooner?** Rounding to 0.000001 mm roughens its wall, which
-  matters most near Mach 1, where the 1% check on the exit's area says little. A 0.05 mm throat at
-  Mach 1.05 is over 1% off in Mach number, with no warning. That's far below a bench tunnel's size,
-  so it's accepted.
-- **Is the nozzle flat or round?** It's taken to be flat, as most bench tunnels are: two mirrored
-  walls between parallel side plates. Its contour is wrong for a nozzle turned on a lathe.
-- **Does "can run it" include the flow rate?** Only pressures are given, so they alone decide. The
-  mass flow is printed, to be compared with what the compressor or the tank can give.
+- **Does the promise of even flow cover a straight cut, for every gas?** With a gamma under 1.2, 200
+  lines cut straight can miss it: 0.14 degree at Mach 5 with a gamma of 1.1. Cut smooth, the same
+  points keep it. Mending that would change the default lines, the coordinates or the warning's
+  words, so README.md says to cut such a wall smooth.
 
 ## Rules that always hold
-1. The wall delivers even, parallel flow at the speed that I asked for.
+1. The wall delivers even, parallel flow at the speed that I asked for: within 1% of the Mach number
+   and 0.1 degree of the axis. That's promised for the default lines and radius, with a throat of
+   1 mm or more.
 2. Each characteristic sent toward the wall ends at exactly one wall point.
 3. The wall's points are listed in downstream order.
 4. I never get coordinates from a net whose lines of the same family cross.
 5. A pressure that leaves a shock inside the nozzle is marked unusable.
 6. I'm told that my supply can run the nozzle exactly when one of its pressures is usable.
-7. Any pressure above the printed "open jet needs" figure is usable, and isn't marked "may separate".
+7. Any pressure above the printed "open jet needs" figure is usable, and isn't marked
+   "may separate".
 8. I'm never given a bare "Yes" when the pressure that it names may separate.
 
 ## Other rules
+- The nozzle is flat: two mirrored walls between parallel side plates.
+- A coarse net is accepted, for checking against a textbook. Under 50 lines it gets a warning, which
+  advises 50 for a smooth cut and 200 for a straight one.
+- A throat under 1 mm is accepted with no warning, though rounding roughens its wall.
+- Pressures alone decide whether the supply can run the nozzle. The mass flow is only printed.
 - A shock that stands exactly in the exit counts as inside.
 - A usable pressure has to start both the exact nozzle and the one that's cut, whose exit area may
   be up to 1% off. If it starts only the exact one, its shock is reported at the lip.

@@ -55,6 +55,14 @@ one. The last column names the characteristic that ends at that point, and is em
 that only trace the throat's arc and the stretch just after it. Cut a smooth curve through the
 points, and add your own tool offset.
 
+## Even flow
+Even means within 1% of the Mach number and 0.1 degree of the axis. That's promised for the default
+lines and radius, with a throat of 1 mm or more.
+- With a gamma under 1.2, cut a smooth curve. A straight cut can miss the promise, and is 0.14
+  degree off at Mach 5 with a gamma of 1.1.
+- A smaller throat is accepted, but rounding to 0.000001 mm roughens its wall, most of all near
+  Mach 1. A 0.05 mm throat at Mach 1.05 is over 1% off, with no warning.
+
 ## How many lines
 How even the flow is depends on `--lines`, and on how the points are joined. An exit area that's
 right doesn't show that it's even. These are the worst errors at the exit, in Mach number and in
@@ -98,8 +106,8 @@ straight one. Below 50, the report opens with a warning.
   rounded up is checked on every run, by reading its text back. That it's no higher than it has to
   be, and its place in the report, are only tested.
 - Any pressure above the figure that's made for "open jet needs" is usable, and isn't one that may
-  separate. Its rounding is checked in the same way. That it's no higher than it has to be, its place
-  in the report, the matched pressure and the words in each row are only tested.
+  separate. Its rounding is checked in the same way. That it's no higher than it has to be, its
+  place in the report, the matched pressure and the words in each row are only tested.
 - If the lowest usable pressure may separate, the verdict says that an open jet may. The lowest that
   holds one is found whenever there is one. That the verdict names it, or else gives the figure, and
   that it adds nothing in other cases, is only tested.
@@ -120,12 +128,14 @@ straight one. Below 50, the report opens with a warning.
   - With 200 lines, cut straight: eight contours from Mach 1.5 to 8. Across the exit, the flow is
     within 0.1 degree of the axis, and within 0.5% of the target Mach number, or 1% behind a sharp
     corner.
+  - With the default lines and radius and a 1 mm throat: five designs from Mach 1.05 to 6, cut both
+    ways, and one with a gamma of 1.1, cut smooth. All are within 1% and 0.1 degree.
   - Cut smooth: eight contours of 50 lines from Mach 1.1 to 5, and three whose throat's radius is
     0.2 mm or less, within 0.1 degree and 0.2%. That Mach number, like those under "How many
     lines", leaves out the tenth of the exit by the wall, where the solver's own losses gather.
   - With the lines that the warning advises for each kind of cut: air at Mach 1.5, 3 and 5, within
     1% and 0.1 degree.
-  - Nothing is marched above Mach 8, or above Mach 3 behind a sharp corner.
+  - Nothing is marched below Mach 1.05 or above Mach 8, or above Mach 3 behind a sharp corner.
 - That a smooth cut never turns outward by 0.1 degree past the arc, for drawn designs of 50 to 75
   lines, with throats from 1 to 100 mm and radii from 0.001 to 100 mm.
 - The gas relations, against published tables, and the shock's position, against a model built on

@@ -209,6 +209,28 @@ test "the flow leaves even, parallel and at the target speed" {
   expect worst.speed < tolerance and worst.degrees < 0.1
 }
 
+// That's the smallest throat that's promised, and the one that rounding roughens most.
+test "the default lines and radius give even flow from a 1 mm throat, by either kind of cut" {
+  set_time_limit(120s)
+
+  (mach, gamma) = each((1.05, 1.4), (1.2, 1.67), (2.0, 1.4), (4.0, 1.2), (6.0, 1.4))
+  design = Design { gas: Gas { ..gas.air, gamma }, mach, throat_radius: 4.0, lines: 200 }
+  worst = unevenness(each(smooth_cut(design, 1.0), straight_cut(design, 1.0)), mach, gamma)
+  expect worst.speed < 0.01 and worst.degrees < 0.1
+}
+
+// The wall turns much further, so each straight piece turns more.
+test "a low gamma gives even flow if it's cut smooth, and is as far off as README.md says if not" {
+  set_time_limit(120s)
+
+  design = Design { gas: Gas { ..gas.air, gamma: 1.1 }, mach: 5.0, throat_radius: 4.0, lines: 200 }
+  smooth = unevenness(smooth_cut(design, 1.0), 5.0, 1.1)
+  expect smooth.speed < 0.01 and smooth.degrees < 0.1
+
+  straight = unevenness(straight_cut(design, 1.0), 5.0, 1.1)
+  expect straight.speed < 0.01 and straight.degrees.is_near(0.14, 0.006)
+}
+
 test "50 lines are enough, if the wall is cut smooth" {
   set_time_limit(120s)
 
