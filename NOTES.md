@@ -1,30 +1,45 @@
 # Notes
 
 ## Open questions
-- **Does the promise of even flow cover a straight cut, for every gas?** With a gamma under 1.2, 200
-  lines cut straight can miss it: 0.14 degree at Mach 5 with a gamma of 1.1. Cut smooth, the same
-  points keep it. Mending that would change the default lines, the coordinates or the warning's
-  words, so README.md says to cut such a wall smooth.
+- **What should a SHORT row be advised when the size that would last is outside the options' range?**
+  Such a figure would be refused if it were taken, which breaks rule 11. So that half of the line
+  reads "a tank of over 1e30 liters" or "a width of under 1e-30 mm". Only absurd inputs get there.
 
 ## Rules that always hold
 1. The wall delivers even, parallel flow at the speed that I asked for: within 1% of the Mach number
    and 0.1 degree of the axis. That's promised for the default lines and radius, with a throat of
-   1 mm or more.
+   1 mm or more: for a smooth cut in any gas, and for a straight cut only in air.
 2. Each characteristic sent toward the wall ends at exactly one wall point.
 3. The wall's points are listed in downstream order.
 4. I never get coordinates from a net whose lines of the same family cross.
 5. A pressure that leaves a shock inside the nozzle is marked unusable.
 6. I'm told that my supply can run the nozzle exactly when one of its pressures is usable.
-7. Any pressure above the printed "open jet needs" figure is usable, and isn't marked
-   "may separate".
+7. Any pressure that lasts, and is above the printed "open jet needs" figure, is usable and isn't
+   marked "may separate".
 8. I'm never given a bare "Yes" when the pressure that it names may separate.
+9. I'm never told "Yes" unless one and the same pressure starts the nozzle and lasts the whole run.
+10. Any pressure above the printed "shock leaves above" and below the printed "supply lasts below"
+    is usable.
+11. If I take the volume or the width that a SHORT row is advised, and change nothing else, that row
+    is usable.
 
 ## Other rules
 - The nozzle is flat: two mirrored walls between parallel side plates.
 - A coarse net is accepted, for checking against a textbook. Under 50 lines it gets a warning, which
   advises 50 for a smooth cut and 200 for a straight one.
 - A throat under 1 mm is accepted with no warning, though rounding roughens its wall.
-- Pressures alone decide whether the supply can run the nozzle. The mass flow is only printed.
+- A pressure is usable if it starts the nozzle and lasts at least the run time, compared before
+  rounding. Without `--tank-pressure`, every pressure lasts.
+- A pressure that starts the nozzle but doesn't last is marked SHORT, and keeps its words about the
+  flow. One that doesn't start it is UNUSABLE however long it lasts, and has "-" for its seconds.
+- A compressor with no `--tank-volume` has no reserve, so a pressure is steady or lasts 0 seconds.
+- The seconds and "supply lasts below" are rounded down. That figure is for a choked throat, is never
+  above the tank's pressure, and is given even if it's too low to start the nozzle.
+- Each SHORT row gets a line of advice, in the rows' order, whatever the verdict. The volume is the
+  whole tank's, rounded up, and the width is rounded down. A pressure that isn't below the tank's is
+  only told so.
+- With a tank, "Yes" names the run time. So does "No" if some row is SHORT, and otherwise it gives
+  the pressure that the nozzle needs.
 - A shock that stands exactly in the exit counts as inside.
 - A usable pressure has to start both the exact nozzle and the one that's cut, whose exit area may
   be up to 1% off. If it starts only the exact one, its shock is reported at the lip.
@@ -32,9 +47,10 @@
   nozzle's. The exit's height and area error are those of the rounded coordinates.
 - A pressure that gives no flow, or only subsonic flow, is unusable too.
 - A jet is called matched when its pressure is within 1% of the back pressure.
-- The printed pressure at which the shock leaves is rounded up, so anything above it is usable.
+- The printed pressure at which the shock leaves is rounded up, so anything above it starts the
+  nozzle.
 - A pressure that starts the nozzle, but is under 0.4 of the matched one, is marked "may separate".
-  It's still usable, since it starts a closed test section.
+  It's still usable if it lasts, since it starts a closed test section.
 - "Open jet needs" is the higher of the pressure at which the shock leaves and 0.4 of the matched
   one. It's rounded up in the same way, so at low speeds the two figures are the same.
 - If the lowest usable pressure may separate, a line after "Yes" names the lowest usable one that
@@ -48,5 +64,5 @@
   one leaves it.
 - Coordinates are rounded to 0.000001 mm. A design is rejected if two wall points would merge, or if
   the rounded exit's area would be more than 1% off.
-- Sizes, pressures, the temperature and the gas constant are from 1e-30 to 1e30, so that the
-  arithmetic can't overflow.
+- Sizes, pressures, the temperature, the gas constant, the compressor's flow and the run time are
+  from 1e-30 to 1e30, so that the arithmetic can't overflow.
