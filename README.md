@@ -57,9 +57,19 @@ points, and add your own tool offset.
 
 ## Even flow
 Even means within 1% of the Mach number and 0.1 degree of the axis. That's promised for the default
-lines and radius, with a throat of 1 mm or more.
-- With a gamma under 1.2, cut a smooth curve. A straight cut can miss the promise, and is 0.14
-  degree off at Mach 5 with a gamma of 1.1.
+lines and radius, with a throat of 1 mm or more: for a smooth cut, and for a straight cut only in air.
+- In any other gas, cut a smooth curve. A straight cut is 0.14 degree off at Mach 5 with a gamma of
+  1.1.
+- The speeds that were tested with the default lines and radius are below. No others were.
+
+  | Gas | Cut smooth, at Mach | Cut straight, at Mach |
+  |-|-|-|
+  | Air | 1.05, 2 and 6 | 1.05, 1.5, 2, 2.4, 3, 4, 5 and 6 |
+  | Gamma 1.67 | 1.2 | not promised |
+  | Gamma 1.2 | 4 | not promised |
+  | Gamma 1.1 | 5 | not promised |
+
+  With other lines or radii, the tests go up to Mach 8, as the last section says.
 - A smaller throat is accepted, but rounding to 0.000001 mm roughens its wall, most of all near
   Mach 1. A 0.05 mm throat at Mach 1.05 is over 1% off, with no warning.
 
