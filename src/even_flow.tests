@@ -255,7 +255,8 @@ fn advised_lines(coarse: Design) -> List<LineCount> {
   tunnel = Tunnel {
     gas: coarse.gas,
     mach: coarse.mach,
-    throat_area: 2.5e-4,
+    throat_height: 10.0,
+    width: 25.0,
     temperature: 300.0,
     back_pressure: 100.0,
   }

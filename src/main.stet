@@ -54,7 +54,7 @@ fn run(options: Options) -> u8 {
         and (every at, given in options.pressures {
           identical(rows[at], setup.run(reported, given))
         })
-        and (result == 0) == rows.any(row => supply.is_usable(row.regime))
+        and (result == 0) == rows.any(row => row.is_usable())
         and save_contour(_, reported) returned _
     }
   }
@@ -72,7 +72,8 @@ fn run(options: Options) -> u8 {
   tunnel = Tunnel {
     gas: fluid,
     mach: options.mach,
-    throat_area: options.throat_height * options.width / 1e6,
+    throat_height: options.throat_height,
+    width: options.width,
     temperature: options.temperature,
     back_pressure: options.back_pressure,
   }

@@ -3,7 +3,7 @@ import unicode
 import ./contour { Contour, as_float }
 import ./gas { Positive }
 import ./nozzle { Nozzle }
-import ./supply { Regime, Run, Tunnel, is_usable }
+import ./supply { Regime, Run, Tunnel }
 
 pub fn text(shape: Nozzle, wall: Contour, tunnel: Tunnel, runs: [Run]) -> Text {
   warning = if shape.design.lines < enough_lines { "{coarse_warning(shape)}\n" } else { "" }
@@ -47,10 +47,10 @@ fn pressure_table(runs: [Run]) -> Text {
 }
 
 fn row(run: Run) -> List<Text> {
-  claim result.size == 4 and (result[2] == "usable") == is_usable(run.regime)
+  claim result.size == 4 and (result[2] == "usable") == run.is_usable()
   claim if run.regime is :shock_inside(_) { result[2] == "UNUSABLE" }
 
-  mark = if is_usable(run.regime) { "usable" } else { "UNUSABLE" }
+  mark = if run.is_usable() { "usable" } else { "UNUSABLE" }
   ["{run.pressure}", figure(run.mass_flow), mark, describe(run.regime)]
 }
 
@@ -67,7 +67,7 @@ fn describe(regime: Regime) -> Text {
 }
 
 fn verdict(wall: Contour, tunnel: Tunnel, runs: [Run]) -> Text {
-  claim result.starts_with("Yes") == any run in runs { is_usable(run.regime) }
+  claim result.starts_with("Yes") == any run in runs { run.is_usable() }
 
   // A "Yes" never stands alone if the pressure that it names may separate.
   claim if supply.lowest_usable(runs) is some(lowest) {
@@ -102,7 +102,7 @@ fn open_jet_caution(wall: Contour, tunnel: Tunnel, runs: [Run]) -> Text {
 fn needed_pressure(wall: Contour, tunnel: Tunnel) -> Text {
   // Any pressure above the figure, as it's printed, is usable.
   claim result.to_float() is some(shown) and every pressure: Positive {
-    if pressure > shown { is_usable(tunnel.run(wall, pressure).regime) }
+    if pressure > shown { tunnel.run(wall, pressure).is_usable() }
   }
 
   rounded_up(tunnel.usable_above(wall))
@@ -113,7 +113,7 @@ fn open_jet_pressure(wall: Contour, tunnel: Tunnel) -> Text {
   // Any pressure above the figure, as it's printed, is usable and isn't marked "may separate".
   claim result.to_float() is some(shown) and every pressure: Positive {
     if pressure > shown {
-      is_usable(tunnel.run(wall, pressure).regime)
+      tunnel.run(wall, pressure).is_usable()
         and tunnel.run(wall, pressure).regime is not :may_separate
     }
   }

@@ -7,8 +7,9 @@ import ./roots
 pub data Tunnel {
   gas: Gas,
   mach: AboveOne,
-  throat_area: F64,       // m²
-  temperature: Positive,  // of the supply, in K
+  throat_height: Positive,  // mm
+  width: Positive,          // mm
+  temperature: Positive,    // of the supply, in K
   back_pressure: Positive,
 }
 
@@ -27,12 +28,14 @@ pub type Regime =
   | matched
   | underexpanded
 
-pub table is_usable(regime: Regime) -> Bool {
+pub table is_started(regime: Regime) -> Bool {
   :no_flow or :subsonic or :shock_inside(_)                    => false
   :may_separate or :overexpanded or :matched or :underexpanded => true
 }
 
 pub data Run { pressure: Positive, regime: Regime, mass_flow: F64 }
+
+pub fn Run.is_usable(self) -> Bool { is_started(@regime) }
 
 // Summerfield's rule of thumb: a jet tends to leave the wall below this share of the back pressure.
 pub const separation_ratio = 0.4
@@ -79,14 +82,14 @@ pub fn Tunnel.separation_pressure(self) -> F64 {
 
 pub fn Tunnel.run(self, wall: Contour, pressure: Positive) -> Run {
   claim result.pressure == pressure
-  claim is_usable(result.regime)
+  claim result.is_usable()
     == (pressure > @back_pressure
       and pressure > @choking_pressure()
       and pressure > @starting_pressure(wall))
 
   // Wherever a shock is placed, it's between the throat and the lip, and the pressure is unusable.
   claim if result.regime is :shock_inside(shock) {
-    0.0 <= shock.x <= as_float(wall.lip().x) and not is_usable(result.regime)
+    0.0 <= shock.x <= as_float(wall.lip().x) and not result.is_usable()
   }
 
   if pressure <= @back_pressure { return Run { pressure, regime: :no_flow, mass_flow: 0.0 } }
@@ -109,7 +112,8 @@ pub fn Tunnel.run(self, wall: Contour, pressure: Positive) -> Run {
 
 // In kg/s, from the Mach number in a section and its area over the throat's.
 fn Tunnel.mass_flow(self, pressure: Positive, mach: F64, area_ratio: F64) -> F64 {
-  @gas.mass_flux(mach, pressure * 1000.0, @temperature) * @throat_area * area_ratio
+  throat_area = @throat_height * @width / 1e6
+  @gas.mass_flux(mach, pressure * 1000.0, @temperature) * throat_area * area_ratio
 }
 
 // `ratio` is the exit pressure over the back pressure.
@@ -138,14 +142,14 @@ fn Tunnel.find_shock(self, wall: Contour, pressure: Positive) -> Shock {
 
 // The supply can run the nozzle if there's such a pressure.
 pub fn lowest_usable(runs: [Run]) -> Positive? {
-  claim (result is none) == every run in runs { not is_usable(run.regime) }
+  claim (result is none) == every run in runs { not run.is_usable() }
   claim if result is some(lowest) {
-    (any run in runs { run.pressure == lowest and is_usable(run.regime) }) and every run in runs {
-      if is_usable(run.regime) { lowest <= run.pressure }
+    (any run in runs { run.pressure == lowest and run.is_usable() }) and every run in runs {
+      if run.is_usable() { lowest <= run.pressure }
     }
   }
 
-  runs.filter(run => is_usable(run.regime)).min_by(run => run.pressure)?.pressure
+  runs.filter(run => run.is_usable()).min_by(run => run.pressure)?.pressure
 }
 
 // The lowest usable pressure at which an open jet stays on the wall.

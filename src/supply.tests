@@ -11,7 +11,8 @@ fn bench(
   tunnel = Tunnel {
     gas: fluid,
     mach,
-    throat_area: 2.5e-4,
+    throat_height: 10.0,
+    width: 25.0,
     temperature: 300.0,
     back_pressure: 100.0,
   }
@@ -47,7 +48,7 @@ test "a shock that stands right in the exit is still inside" {
   pressure = tunnel.starting_pressure(wall)
   :shock_inside(shock) = tunnel.run(wall, pressure).regime else panic("there's no shock")
   expect shock.x.is_near(as_float(wall.lip().x), 1e-6)
-  expect is_usable(tunnel.run(wall, pressure.nextafter(1e9)).regime)
+  expect tunnel.run(wall, pressure.nextafter(1e9)).is_usable()
 }
 
 test "the shock is born at the throat, with no jump in the mass flow" {
@@ -75,7 +76,7 @@ test "any shock that the conservation laws allow inside is found, and is unusabl
   (tunnel, wall) = bench(exit_mach, Gas { ..gas.air, gamma }, each(0.0, F64(roundness) / 2.0))
   regime = tunnel.run(wall, 100.0 * pressure_ratio).regime
   :shock_inside(shock) = regime else panic("there's no shock")
-  expect not is_usable(regime)
+  expect not is_started(regime)
   expect shock.mach.is_near(shock_mach, 1e-6)
   expect (1.0 + wall.rise_at(shock.x) / 5.0).is_near(area_ratio, area_ratio * 0.005)
 }
@@ -105,7 +106,7 @@ test "a weak shock stands where the throat's circle has the area for it" (
   (tunnel, wall) = bench(exit_mach, design.gas, radius, design.lines)
   regime = tunnel.run(wall, 100.0 * pressure_ratio).regime
   :shock_inside(shock) = regime else panic("there's no shock")
-  expect not is_usable(regime)
+  expect not is_started(regime)
   expect shock.mach.is_near(shock_mach, 1e-6)
   expect shock.x.is_near(radius * angle.sin(), 0.005 * radius * steepest + 0.001)
 }
@@ -132,7 +133,7 @@ test "a pressure just past the model's start is usable, and one just short of it
   start = 100.0 * max(model_start(gamma, mach), model_start_as_cut(gamma, wall.points))
   expect tunnel.run(wall, start * (1.0 - 1e-9)).regime is :shock_inside(_)
   for excess in [1e-9, 1e-3, 1.0, 1e6] {
-    expect is_usable(tunnel.run(wall, start * (1.0 + excess)).regime)
+    expect tunnel.run(wall, start * (1.0 + excess)).is_usable()
   }
 }
 
