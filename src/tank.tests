@@ -1,0 +1,57 @@
+const bench = Tank { pressure: 1000.0, volume: 270.0, compressor: 0.0, run_time: 10.0 }
+
+fn air(pressure: F64, mass_flow: F64) -> Draw {
+  Draw { gas: gas.air, temperature: 293.15, pressure, mass_flow }
+}
+
+fn seconds(source: Tank, draw: Draw) -> F64 {
+  :seconds(time) = source.endurance(draw) else panic("it's steady")
+  time
+}
+
+test "270 liters hold the bench's Mach 2 nozzle at 800 kPa for about a second" {
+  expect seconds(bench, air(800.0, 0.4721)).is_near(0.9709, 1e-4)
+  expect not bench.lasts(air(800.0, 0.4721))
+}
+
+// By the tables, a cubic meter of air at 20 °C is 1.2041 kg, and one of helium is 0.1664 kg.
+test "a compressor's liters are weighed as the chosen gas" {
+  source = Tank { ..bench, compressor: 60_000.0 }
+  expect source.refill(gas.air).is_near(1.2041, 1e-4)
+  expect source.refill(Gas { gamma: 1.667, constant: 2077.0 }).is_near(0.1664, 1e-4)
+}
+
+test "a compressor that just keeps up is steady, and with no reserve any less lasts no time" {
+  source = Tank { ..bench, volume: 0.0, compressor: 500.0 }
+  flow = source.refill(gas.air)
+  expect source.endurance(air(800.0, flow)) is :steady
+  expect source.lasts(air(800.0, flow))
+  expect seconds(source, air(800.0, flow.nextafter(1.0))) == 0.0
+}
+
+test "a pressure that isn't below the tank's lasts no time, whatever the compressor gives" {
+  source = Tank { ..bench, compressor: each(0.0, 1e9) }
+  expect seconds(source, air(each(1000.0, 1000.1), 0.5)) == 0.0
+}
+
+test "a pressure lasts a run of exactly its seconds, and none that's longer" {
+  draw = air(350.0, 0.2065)
+  time = seconds(bench, draw)
+  expect Tank { ..bench, run_time: time }.lasts(draw)
+  expect not Tank { ..bench, run_time: time.nextafter(1e9) }.lasts(draw)
+}
+
+type Percent = Int where 1 <= it <= 99
+
+// An insulated tank cools the most, and its gas follows an isentrope.
+test "the time errs on the short side of emptying an insulated tank" (
+  share: Percent,
+  stiffness: Percent,
+) {
+  fluid = Gas { ..gas.air, gamma: 1.0 + F64(stiffness) * 0.007 }
+  full_mass = 1000e3 * 0.270 / (fluid.constant * 293.15)
+  spent = full_mass * (1.0 - (F64(share) / 100.0).pow(1.0 / fluid.gamma))
+
+  time = seconds(bench, Draw { ..air(F64(share) * 10.0, 0.2), gas: fluid })
+  expect spent / 0.2 / fluid.gamma <= time <= spent / 0.2
+}
