@@ -8,6 +8,7 @@ import ./nozzle { Design, LineCount, Nozzle, TooCoarse }
 import ./refusals
 import ./report
 import ./supply { Tunnel }
+import ./tank { Tank }
 
 type Radius = F64 where 0.0 <= it <= 1e30, "has to be from 0 to 1e30"
 type Pressures = List<Positive> where it.size > 0
@@ -26,7 +27,15 @@ data Options {
   gamma: AboveOne = 1.4,              // the gas's ratio of specific heats
   gas_constant: Positive = 287.05,    // its specific gas constant, in J/(kg K)
   lines: LineCount = 200,             // how many characteristics to send toward the wall
+  tank_pressure: Positive?,           // the pressure in the tank when it's full
+  tank_volume: Positive?,             // the tank's size (none by default)
+  compressor: Positive?,              // its flow at 101.325 kPa and 293.15 K (none by default)
+  run_time: Positive?,                // how long a run must last (10 by default)
 }
+  where tank_pressure is none or tank_volume is not none or compressor is not none,
+    "--tank-pressure needs --tank-volume, --compressor or both",
+    tank_pressure is not none or (tank_volume is none and compressor is none and run_time is none),
+    "--tank-volume, --compressor and --run-time need --tank-pressure"
 
 Options is cli.Cli {
   mach as "--mach M",
@@ -38,7 +47,20 @@ Options is cli.Cli {
   back_pressure as "--back-pressure KPA",
   temperature as "--temperature KELVIN",
   gamma as "--gamma RATIO",
-  gas_constant as "--gas-constant R"
+  gas_constant as "--gas-constant R",
+  tank_pressure as "--tank-pressure KPA",
+  tank_volume as "--tank-volume LITERS",
+  compressor as "--compressor L_MIN",
+  run_time as "--run-time SECONDS"
+}
+
+fn Options.tank(self) -> Tank? {
+  Tank {
+    pressure: try @tank_pressure,
+    volume: @tank_volume else 0.0,
+    compressor: @compressor else 0.0,
+    run_time: @run_time else 10.0,
+  }
 }
 
 const exit_supply_too_weak: u8 = 1
@@ -46,11 +68,12 @@ const exit_rejected: u8 = 3
 const exit_not_written: u8 = 4
 
 fn run(options: Options) -> u8 {
-  // Every pressure that was given is reported, in order, for the wall that was saved. The exit code
-  // is 0 exactly when one of them is usable.
+  // Every pressure that was given is reported, in order, for the wall that was saved and the tank
+  // that was given. The exit code is 0 exactly when one of them is usable.
   claim if succeeds {
     any report.text(_, reported, setup, rows) returned _ {
       rows.size == options.pressures.size
+        and identical(setup.tank, options.tank())
         and (every at, given in options.pressures {
           identical(rows[at], setup.run(reported, given))
         })
@@ -76,6 +99,7 @@ fn run(options: Options) -> u8 {
     width: options.width,
     temperature: options.temperature,
     back_pressure: options.back_pressure,
+    tank: options.tank(),
   }
 
   runs = options.pressures.map(pressure => tunnel.run(wall, pressure))

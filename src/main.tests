@@ -347,6 +347,10 @@ test "a number out of range is refused by its option's name" with scenarios {
     ("--gas-constant", "0"),
     ("--lines", "1"),
     ("--lines", "1001"),
+    ("--tank-pressure", "0"),
+    ("--tank-volume", "0"),
+    ("--compressor", "-500"),
+    ("--run-time", "1e31"),
   )
   with_tool(() => {
     result = run_command("{bench} --mach 2 {option} {value}")
@@ -534,5 +538,50 @@ test "absurd numbers give a refusal or a report of real numbers" (
     expect result.stdout.contains("Yes, the supply") == (result.exit_code == 0)
     expect (read_file("wall.csv") == "an earlier design\n") == (result.exit_code == 3)
     expect not result.stdout.contains("NaN") and not result.stdout.contains("Infinity")
+  })
+}
+
+test "a tank's options are refused unless they describe a tank" with scenarios {
+  given = each(
+    "--tank-pressure 1000",
+    "--tank-pressure 1000 --run-time 5",
+    "--tank-volume 270",
+    "--compressor 500",
+    "--run-time 10",
+    "--tank-volume 270 --compressor 500 --run-time 5",
+  )
+  with_tool(() => {
+    result = run_command("{by_default} --mach 2 {given} 500")
+    expect result.exit_code == 2 and result.stdout == ""
+    expect result.stderr.contains("--tank-pressure")
+    expect read_file("wall.csv") == "an earlier design\n"
+  })
+}
+
+test "a tank never changes the coordinates, even if it's too small" with scenarios {
+  with_tool(() => {
+    expect run_command("{bench} --mach 2 -o usual.csv").exit_code == 0
+    expect run_command("{bench} --mach 2 --tank-pressure 1000 --tank-volume 270").exit_code == 1
+    expect read_file("wall.csv") == read_file("usual.csv")
+  })
+}
+
+test "there's no Yes if one pressure starts the nozzle and only another lasts" with scenarios {
+  with_tool(() => {
+    result = run_command("{bench} --mach 2 --tank-pressure 1000 --tank-volume 270 150")
+    expect result.stdout.contains("800   0.4721   0.9709  SHORT     matched, with no shock\n")
+    expect result.stdout.contains("150  0.08852        -  UNUSABLE  shock inside")
+    expect result.stdout.ends_with("\n\nNo, the supply can't run this nozzle for 10 s.\n")
+    expect result.exit_code == 1
+  })
+}
+
+test "the seconds are compared with the run time before they're rounded" with scenarios {
+  (run_time, mark, exit_code) = each(("0.97093", "usable", 0), ("0.97094", "SHORT", 1))
+  with_tool(() => {
+    result =
+      run_command("{bench} --mach 2 --tank-pressure 1000 --tank-volume 270 --run-time {run_time}")
+    expect result.stdout.contains(" 0.9709  {mark} ") and Int(result.exit_code) == exit_code
+    expect result.stdout.contains(" run this nozzle for {run_time} s.")
   })
 }

@@ -3,11 +3,13 @@ import unicode
 import ./contour { Contour, as_float }
 import ./gas { Positive }
 import ./nozzle { Nozzle }
-import ./supply { Regime, Run, Tunnel }
+import ./supply { Regime, Run, Tunnel, is_started }
+import ./tank { Tank }
 
 pub fn text(shape: Nozzle, wall: Contour, tunnel: Tunnel, runs: [Run]) -> Text {
   warning = if shape.design.lines < enough_lines { "{coarse_warning(shape)}\n" } else { "" }
-  "{warning}{summary(shape, wall, tunnel)}\n{pressure_table(runs)}\n{verdict(wall, tunnel, runs)}\n"
+  rows = pressure_table(tunnel, runs)
+  "{warning}{summary(shape, wall, tunnel)}\n{rows}\n{verdict(wall, tunnel, runs)}\n"
 }
 
 // With fewer, a wall can have the right exit area and still leave waves (even_flow.tests).
@@ -40,17 +42,31 @@ fn summary(shape: Nozzle, wall: Contour, tunnel: Tunnel) -> Text {
     """
 }
 
-fn pressure_table(runs: [Run]) -> Text {
+fn pressure_table(tunnel: Tunnel, runs: [Run]) -> Text {
   var rows: List<List<Text>> = [["kPa", "kg/s", "verdict", "flow"]]
   for run in runs { rows.push(row(run)) }
-  unicode.format_table(rows, [:right, :right])
+  source = tunnel.tank else return unicode.format_table(rows, [:right, :right])
+
+  rows[0].insert(2, "seconds")
+  for at, run in runs { rows[at + 1].insert(2, duration(tunnel, source, run)) }
+  unicode.format_table(rows, [:right, :right, :right])
+}
+
+fn duration(tunnel: Tunnel, source: Tank, run: Run) -> Text {
+  if not is_started(run.regime) { return "-" }
+
+  match source.endurance(tunnel.draw(run.pressure)) {
+    :steady => "steady"
+    :seconds(seconds) => rounded_down(seconds)
+  }
 }
 
 fn row(run: Run) -> List<Text> {
   claim result.size == 4 and (result[2] == "usable") == run.is_usable()
+  claim (result[2] == "SHORT") == (is_started(run.regime) and not run.lasts)
   claim if run.regime is :shock_inside(_) { result[2] == "UNUSABLE" }
 
-  mark = if run.is_usable() { "usable" } else { "UNUSABLE" }
+  mark = if run.is_usable() { "usable" } else if run.is_short() { "SHORT" } else { "UNUSABLE" }
   ["{run.pressure}", figure(run.mass_flow), mark, describe(run.regime)]
 }
 
@@ -67,7 +83,8 @@ fn describe(regime: Regime) -> Text {
 }
 
 fn verdict(wall: Contour, tunnel: Tunnel, runs: [Run]) -> Text {
-  claim result.starts_with("Yes") == any run in runs { run.is_usable() }
+  // It takes one and the same pressure to start the nozzle and to last.
+  claim result.starts_with("Yes") == any run in runs { is_started(run.regime) and run.lasts }
 
   // A "Yes" never stands alone if the pressure that it names may separate.
   claim if supply.lowest_usable(runs) is some(lowest) {
@@ -78,11 +95,15 @@ fn verdict(wall: Contour, tunnel: Tunnel, runs: [Run]) -> Text {
     }
   }
 
+  how_long = if tunnel.tank is some(source) { " for {source.run_time} s" } else { "" }
   if supply.lowest_usable(runs) is some(pressure) {
-    yes = "Yes, the supply can run this nozzle. Its lowest usable pressure is {pressure} kPa."
+    yes =
+      "Yes, the supply can run this nozzle{how_long}. Its lowest usable pressure is {pressure} kPa."
     may_separate = runs.any(run => run.pressure == pressure and run.regime is :may_separate)
     return if may_separate { "{yes}\n{open_jet_caution(wall, tunnel, runs)}" } else { yes }
   }
+
+  if runs.any(run => run.is_short()) { return "No, the supply can't run this nozzle{how_long}." }
 
   "No, the supply can't run this nozzle, which needs more than {needed_pressure(wall, tunnel)} kPa."
 }
@@ -100,25 +121,26 @@ fn open_jet_caution(wall: Contour, tunnel: Tunnel, runs: [Run]) -> Text {
 
 // The figure above which the shock leaves.
 fn needed_pressure(wall: Contour, tunnel: Tunnel) -> Text {
-  // Any pressure above the figure, as it's printed, is usable.
+  // Any pressure above the figure, as it's printed, is usable if it lasts.
   claim result.to_float() is some(shown) and every pressure: Positive {
-    if pressure > shown { tunnel.run(wall, pressure).is_usable() }
+    if pressure > shown and tunnel.lasts(pressure) { tunnel.run(wall, pressure).is_usable() }
   }
 
-  rounded_up(tunnel.usable_above(wall))
+  rounded_up(tunnel.starts_above(wall))
 }
 
 // The figure above which an open jet holds.
 fn open_jet_pressure(wall: Contour, tunnel: Tunnel) -> Text {
-  // Any pressure above the figure, as it's printed, is usable and isn't marked "may separate".
+  // Any pressure above the figure, as it's printed, is usable if it lasts, and isn't marked "may
+  // separate".
   claim result.to_float() is some(shown) and every pressure: Positive {
     if pressure > shown {
-      tunnel.run(wall, pressure).is_usable()
+      tunnel.run(wall, pressure).is_usable() == tunnel.lasts(pressure)
         and tunnel.run(wall, pressure).regime is not :may_separate
     }
   }
 
-  rounded_up(max(tunnel.usable_above(wall), tunnel.separation_pressure()))
+  rounded_up(max(tunnel.starts_above(wall), tunnel.separation_pressure()))
 }
 
 // How many decimal places show four significant digits.
@@ -142,6 +164,21 @@ fn rounded_up(value: F64) -> Text {
   panic("the nearest figure or the next one is at least the value")
 }
 
+// A limit is rounded down, so that anything below the printed one is within it.
+fn rounded_down(value: F64) -> Text {
+  claim result.to_float() is some(shown) and shown <= value
+
+  // The figure below a power of ten has one more place, and `log10` can't tell a value that's just
+  // short of one from the power itself.
+  scale = 10.0.powi(places(value * (1.0 - 1e-12)))
+  for less in [0.0, 1.0] {
+    text = figure(((value * scale).round() - less) / scale)
+    if text.to_float() is some(shown) and shown <= value { return text }
+  }
+
+  panic("the nearest figure or the one before is at most the value")
+}
+
 test figure {
   0.0        => "0"
   0.00123456 => "0.001235"
@@ -155,4 +192,13 @@ test rounded_up {
   999.91             => "1000"
   999.99             => "1000"
   102.60000000000001 => "102.7"
+}
+
+test rounded_down {
+  0.0               => "0"
+  7.5809            => "7.580"
+  160.0             => "160.0"
+  1000.0            => "1000"
+  999.9999999999999 => "999.9"
+  123456.7          => "123456"
 }

@@ -13,3 +13,14 @@ test "a threshold goes up to the next figure, however little it's past the last"
   value = each(round.nextafter(0.0), round.nextafter(1e99), round * 1.00005)
   expect value <= read_back(rounded_up(value)) <= value * 1.0011
 }
+
+test "a limit goes down to the last figure, however little it's short of the next" (
+  digits: Digits,
+  exponent: Exponent,
+) {
+  round = F64.from_decimal(digits, exponent)
+  expect read_back(rounded_down(round)) == round
+
+  value = each(round.nextafter(0.0), round.nextafter(1e99), round * 0.99995)
+  expect value * 0.9989 <= read_back(rounded_down(value)) <= value
+}

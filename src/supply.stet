@@ -3,6 +3,7 @@
 import ./contour { Contour, as_float }
 import ./gas { AboveOne, Gas, Positive }
 import ./roots
+import ./tank { Draw, Tank }
 
 pub data Tunnel {
   gas: Gas,
@@ -11,6 +12,7 @@ pub data Tunnel {
   width: Positive,          // mm
   temperature: Positive,    // of the supply, in K
   back_pressure: Positive,
+  tank: Tank? = none,  // without one, every pressure lasts
 }
 
 pub data Shock {
@@ -33,9 +35,11 @@ pub table is_started(regime: Regime) -> Bool {
   :may_separate or :overexpanded or :matched or :underexpanded => true
 }
 
-pub data Run { pressure: Positive, regime: Regime, mass_flow: F64 }
+pub data Run { pressure: Positive, regime: Regime, mass_flow: F64, lasts: Bool }
 
-pub fn Run.is_usable(self) -> Bool { is_started(@regime) }
+pub fn Run.is_usable(self) -> Bool { is_started(@regime) and @lasts }
+
+pub fn Run.is_short(self) -> Bool { is_started(@regime) and not @lasts }
 
 // Summerfield's rule of thumb: a jet tends to leave the wall below this share of the back pressure.
 pub const separation_ratio = 0.4
@@ -58,9 +62,9 @@ fn Tunnel.exit_shock_pressure(self, mach: F64) -> F64 {
   @back_pressure / @gas.pressure_ratio(mach) / @gas.shock_pressure_jump(mach)
 }
 
-// Any higher supply pressure is usable. Within a hair of Mach 1, rounding errors can put the
-// choking pressure above the starting one.
-pub fn Tunnel.usable_above(self, wall: Contour) -> F64 {
+// Any higher supply pressure starts the nozzle. Within a hair of Mach 1, rounding errors can put
+// the choking pressure above the starting one.
+pub fn Tunnel.starts_above(self, wall: Contour) -> F64 {
   max(@starting_pressure(wall), max(@choking_pressure(), @back_pressure))
 }
 
@@ -82,23 +86,30 @@ pub fn Tunnel.separation_pressure(self) -> F64 {
 
 pub fn Tunnel.run(self, wall: Contour, pressure: Positive) -> Run {
   claim result.pressure == pressure
-  claim result.is_usable()
+  claim is_started(result.regime)
     == (pressure > @back_pressure
       and pressure > @choking_pressure()
       and pressure > @starting_pressure(wall))
+
+  // Whether it lasts goes by the mass flow that's reported.
+  claim result.lasts == @lasts(pressure)
+  claim if is_started(result.regime) { identical(result.mass_flow, @draw(pressure).mass_flow) }
 
   // Wherever a shock is placed, it's between the throat and the lip, and the pressure is unusable.
   claim if result.regime is :shock_inside(shock) {
     0.0 <= shock.x <= as_float(wall.lip().x) and not result.is_usable()
   }
 
-  if pressure <= @back_pressure { return Run { pressure, regime: :no_flow, mass_flow: 0.0 } }
+  lasts = @lasts(pressure)
+  if pressure <= @back_pressure {
+    return Run { pressure, regime: :no_flow, mass_flow: 0.0, lasts }
+  }
 
   if not (pressure > @choking_pressure()) {
     exit_mach =
       roots.bisect(0.0, 1.0, mach => pressure * @gas.pressure_ratio(mach) <= @back_pressure)
     mass_flow = @mass_flow(pressure, exit_mach, @gas.area_ratio(@mach))
-    return Run { pressure, regime: :subsonic, mass_flow }
+    return Run { pressure, regime: :subsonic, mass_flow, lasts }
   }
 
   regime: Regime = if pressure > @starting_pressure(wall) {
@@ -107,11 +118,21 @@ pub fn Tunnel.run(self, wall: Contour, pressure: Positive) -> Run {
     :shock_inside(@find_shock(wall, pressure))
   }
 
-  Run { pressure, regime, mass_flow: @mass_flow(pressure, 1.0, 1.0) }
+  Run { pressure, regime, mass_flow: @mass_flow(pressure, 1.0, 1.0), lasts }
+}
+
+// What a choked throat takes at this supply pressure.
+pub fn Tunnel.draw(self, pressure: F64) -> Draw {
+  Draw { gas: @gas, temperature: @temperature, pressure, mass_flow: @mass_flow(pressure, 1.0, 1.0) }
+}
+
+// Whether a choked throat can be fed at this pressure for the whole run.
+pub fn Tunnel.lasts(self, pressure: F64) -> Bool {
+  if @tank is some(source) { source.lasts(@draw(pressure)) } else { true }
 }
 
 // In kg/s, from the Mach number in a section and its area over the throat's.
-fn Tunnel.mass_flow(self, pressure: Positive, mach: F64, area_ratio: F64) -> F64 {
+fn Tunnel.mass_flow(self, pressure: F64, mach: F64, area_ratio: F64) -> F64 {
   throat_area = @throat_height * @width / 1e6
   @gas.mass_flux(mach, pressure * 1000.0, @temperature) * throat_area * area_ratio
 }
@@ -164,4 +185,6 @@ pub fn lowest_holding_jet(runs: [Run]) -> Positive? {
   lowest_usable(runs.filter(run => run.regime is not :may_separate))
 }
 
-spec fn holds_jet(run: Run) -> Bool { run.regime is :overexpanded | :matched | :underexpanded }
+spec fn holds_jet(run: Run) -> Bool {
+  run.lasts and run.regime is :overexpanded | :matched | :underexpanded
+}
