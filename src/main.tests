@@ -585,3 +585,44 @@ test "the seconds are compared with the run time before they're rounded" with sc
     expect result.stdout.contains(" run this nozzle for {run_time} s.")
   })
 }
+
+test "a compressor that could keep up at any pressure lasts below the tank's" with scenarios {
+  expected = """
+    {mach_two_summary}  supply lasts below 160.0 kPa
+
+    kPa     kg/s  seconds  verdict   flow
+    105  0.03964        -  UNUSABLE  subsonic throughout
+    150  0.08852        -  UNUSABLE  shock inside at x = 14.10 mm, Mach 1.831
+
+    No, the supply can't run this nozzle, which needs more than 176.2 kPa.
+
+    """
+  with_tool(() => {
+    expect run_command("{by_default} --mach 2 --tank-pressure 160 --compressor 6000 105 150")
+      == CommandResult { exit_code: 1, stdout: expected }
+  })
+}
+
+test "a pressure that only just lasts is usable" with scenarios {
+  expected = """
+    {mach_two_summary}  supply lasts below 500.0 kPa
+
+    kPa     kg/s  seconds  verdict  flow
+    500  0.01697    10.00  usable   oblique shocks outside the exit
+
+    Yes, the supply can run this nozzle for 10 s. Its lowest usable pressure is 500 kPa.
+
+    """
+  with_tool(() => {
+    expect run_command(
+      "{by_default} --mach 2 --width 1.438 --tank-pressure 900 --tank-volume 50 500"
+    ) == CommandResult { stdout: expected }
+  })
+}
+
+test "however large a tank is, it only lasts short of its own pressure" with scenarios {
+  with_tool(() => {
+    result = run_command("{bench} --mach 2 --tank-pressure 1000 --tank-volume 1e30")
+    expect result.stdout.contains("  supply lasts below 999.9 kPa\n")
+  })
+}

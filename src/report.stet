@@ -25,6 +25,7 @@ fn coarse_warning(shape: Nozzle) -> Text {
 
 fn summary(shape: Nozzle, wall: Contour, tunnel: Tunnel) -> Text {
   area_error = (shape.design.area_error(wall.area_ratio()).abs() * 100.0).to_fixed(3)
+  lasting = lasting_pressure(tunnel).map(kpa => "  supply lasts below {kpa} kPa\n") else ""
   exit_temperature = tunnel.temperature * tunnel.gas.temperature_ratio(tunnel.mach)
   """
     Flat nozzle for Mach {tunnel.mach}, from {shape.design.lines} characteristics
@@ -38,7 +39,7 @@ fn summary(shape: Nozzle, wall: Contour, tunnel: Tunnel) -> Text {
       shock leaves above {needed_pressure(wall, tunnel)} kPa
       open jet needs     {open_jet_pressure(wall, tunnel)} kPa
       jet is matched at  {figure(tunnel.matched_pressure())} kPa
-
+    {lasting}
     """
 }
 
@@ -141,6 +142,30 @@ fn open_jet_pressure(wall: Contour, tunnel: Tunnel) -> Text {
   }
 
   rounded_up(max(tunnel.starts_above(wall), tunnel.separation_pressure()))
+}
+
+// The figure below which the supply lasts, if there's a tank.
+fn lasting_pressure(tunnel: Tunnel) -> Text? {
+  claim (result is none) == (tunnel.tank is none)
+
+  // The figure, as it's printed, isn't above the tank's pressure, and any pressure below it lasts.
+  claim if result is some(printed) and tunnel.tank is some(source) {
+    printed.to_float() is some(shown) and shown <= source.pressure and every pressure: Positive {
+      if pressure < shown { tunnel.lasts(pressure) }
+    }
+  }
+
+  rounded_down(try tunnel.lasts_below())
+}
+
+// Any pressure between the printed "shock leaves above" and "supply lasts below" is usable.
+pub proof fn usable_between_figures(wall: Contour, tunnel: Tunnel, pressure: Positive) {
+  claim if needed_pressure(wall, tunnel).to_float() is some(low)
+      and lasting_pressure(tunnel) is some(printed)
+      and printed.to_float() is some(high)
+      and low < pressure < high {
+    tunnel.run(wall, pressure).is_usable()
+  }
 }
 
 // How many decimal places show four significant digits.

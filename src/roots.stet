@@ -5,12 +5,23 @@
 pub fn bisect(low: F64, high: F64, is_past: fn(F64) -> Bool) -> F64 {
   claim if low <= high { low <= result <= high }
 
+  bracket(low, high, is_past).1
+}
+
+// The same, but returns the numbers on both sides of the turn.
+pub fn bracket(low: F64, high: F64, is_past: fn(F64) -> Bool) -> (F64, F64) {
+  claim if low <= high { low <= result.0 <= result.1 <= high }
+  claim identical(result.0, low) or not is_past(result.0)
+  claim identical(result.1, high) or is_past(result.1)
+
   var before = low, past = high
   loop {
     invariant if low <= high { low <= before <= past <= high }
+    invariant identical(before, low) or not is_past(before)
+    invariant identical(past, high) or is_past(past)
 
     middle = before + (past - before) / 2.0
-    if not (before < middle < past) { return past }
+    if not (before < middle < past) { return (before, past) }
     if is_past(middle) { past = middle } else { before = middle }
   }
 }
@@ -18,3 +29,4 @@ pub fn bisect(low: F64, high: F64, is_past: fn(F64) -> Bool) -> F64 {
 expect bisect(0.0, 10.0, x => x * x >= 9.0) == 3.0
 expect bisect(0.0, 10.0, _ => false) == 10.0
 expect bisect(0.0, F64.nan(), _ => true).is_nan()
+expect bracket(0.0, 10.0, x => x >= 3.0) == (3.0.nextafter(0.0), 3.0)

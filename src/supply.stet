@@ -131,6 +131,21 @@ pub fn Tunnel.lasts(self, pressure: F64) -> Bool {
   if @tank is some(source) { source.lasts(@draw(pressure)) } else { true }
 }
 
+// The pressure below which a choked throat lasts the run, if there's a tank.
+pub fn Tunnel.lasts_below(self) -> F64? {
+  claim (result is none) == (@tank is none)
+  claim if result is some(limit) and @tank is some(source) {
+    limit <= source.pressure and every pressure: Positive {
+      if pressure < limit { @lasts(pressure) }
+    }
+  }
+
+  source = try @tank
+  if source.refill(@gas) >= @draw(source.pressure).mass_flow { return source.pressure }
+
+  roots.bracket(0.0, source.pressure, pressure => not @lasts(pressure)).0
+}
+
 // In kg/s, from the Mach number in a section and its area over the throat's.
 fn Tunnel.mass_flow(self, pressure: F64, mach: F64, area_ratio: F64) -> F64 {
   throat_area = @throat_height * @width / 1e6
