@@ -5,6 +5,9 @@ import ./roots
 // A size, a pressure or the like. The range is far wider than any laboratory's, and is only there
 // so that products of a few of them can't overflow.
 pub type Positive = F64 where 1e-30 <= it <= 1e30, "has to be positive, from 1e-30 to 1e30"
+pub const least_positive: Positive = 1e-30
+pub const most_positive: Positive = 1e30
+
 pub type AboveOne = F64 where 1.0 < it <= 1e30, "has to be above 1, and at most 1e30"
 
 pub data Gas {

@@ -626,3 +626,152 @@ test "however large a tank is, it only lasts short of its own pressure" with sce
     expect result.stdout.contains("  supply lasts below 999.9 kPa\n")
   })
 }
+
+test "each SHORT row is told what would make it last" with scenarios {
+  expected = """
+    {mach_two_summary}  supply lasts below 291.9 kPa
+
+     kPa     kg/s  seconds  verdict   flow
+     150  0.08852        -  UNUSABLE  shock inside at x = 14.10 mm, Mach 1.831
+     200   0.1180    16.97  usable    strong shocks at the lip; an open jet may separate
+     350   0.2065    7.580  SHORT     oblique shocks outside the exit
+     800   0.4721   0.9920  SHORT     matched, with no shock
+    1000   0.5901        0  SHORT     expands further outside the exit
+
+    350 kPa takes a tank of 356.2 liters or more, or a width of 19.24 mm or less.
+    800 kPa takes a tank of 2722 liters or more, or a width of 2.958 mm or less.
+    1000 kPa isn't below the tank's pressure.
+
+    Yes, the supply can run this nozzle for 10 s. Its lowest usable pressure is 200 kPa.
+    An open jet may separate at every usable pressure, and needs more than 317.2 kPa.
+
+    """
+  source = "--tank-pressure 1000 --tank-volume 270 --compressor 500"
+  with_tool(() => {
+    expect run_command("{by_default} --mach 2 {source} 150 200 350 800 1000")
+      == CommandResult { stdout: expected }
+  })
+}
+
+test "a shorter run lets a pressure that holds an open jet last" with scenarios {
+  expected = """
+    {mach_two_summary}  supply lasts below 352.3 kPa
+
+    kPa    kg/s  seconds  verdict  flow
+    800  0.4721   0.9920  SHORT    matched, with no shock
+    350  0.2065    7.580  usable   oblique shocks outside the exit
+    200  0.1180    16.97  usable   strong shocks at the lip; an open jet may separate
+
+    800 kPa takes a tank of 2042 liters or more, or a width of 3.767 mm or less.
+
+    Yes, the supply can run this nozzle for 7.5 s. Its lowest usable pressure is 200 kPa.
+    An open jet may separate at that pressure. The lowest that holds one is 350 kPa.
+
+    """
+  source = "--tank-pressure 1000 --tank-volume 270 --compressor 500"
+  with_tool(() => {
+    expect run_command("{by_default} --mach 2 {source} --run-time 7.5 800 350 200")
+      == CommandResult { stdout: expected }
+  })
+}
+
+test "a No gets its advice too, in the rows' order and with their repeats" with scenarios {
+  expected = """
+    {mach_two_summary}  supply lasts below 60.38 kPa
+
+    kPa    kg/s  seconds  verdict   flow
+    800  0.4721  0.08990  SHORT     matched, with no shock
+    100       0        -  UNUSABLE  none, as it isn't above the back pressure
+    500  0.2951   0.5753  SHORT     oblique shocks outside the exit
+    800  0.4721  0.08990  SHORT     matched, with no shock
+    950  0.5606        0  SHORT     expands further outside the exit
+
+    800 kPa takes a tank of 5562 liters or more, or a width of 0.2247 mm or less.
+    500 kPa takes a tank of 869.1 liters or more, or a width of 1.438 mm or less.
+    800 kPa takes a tank of 5562 liters or more, or a width of 0.2247 mm or less.
+    950 kPa isn't below the tank's pressure.
+
+    No, the supply can't run this nozzle for 10 s.
+
+    """
+  source = "--tank-pressure 900 --tank-volume 50"
+  with_tool(() => {
+    expect run_command("{by_default} --mach 2 {source} 800 100 500 800 950")
+      == CommandResult { exit_code: 1, stdout: expected }
+  })
+}
+
+test "a compressor alone is steady, or lasts no time" with scenarios {
+  expected = """
+    Flat nozzle for Mach 2, from 200 characteristics
+      length             5.898 mm
+      exit height        3.375 mm (0.000% from the exact area)
+      steepest wall      12.95 degrees
+      exit temperature   162.9 K
+
+    Supply pressures for a back pressure of 101.325 kPa, all absolute
+      throat chokes at   111.5 kPa
+      shock leaves above 176.2 kPa
+      open jet needs     317.2 kPa
+      jet is matched at  792.8 kPa
+      supply lasts below 510.1 kPa
+
+    kPa      kg/s  seconds  verdict  flow
+    400  0.009442   steady  usable   oblique shocks outside the exit
+    800   0.01888        0  SHORT    matched, with no shock
+
+    800 kPa takes a tank of 9674 liters or more, or a width of 3.188 mm or less.
+
+    Yes, the supply can run this nozzle for 600 s. Its lowest usable pressure is 400 kPa.
+
+    """
+  source = "--tank-pressure 850 --compressor 600 --run-time 600"
+  with_tool(() => {
+    expect run_command("--mach 2 --throat-height 2 --width 5 -o wall.csv {source} 400 800")
+      == CommandResult { stdout: expected }
+  })
+}
+
+test "the tank and the compressor hold the chosen gas" with scenarios {
+  expected = """
+    Flat nozzle for Mach 2.5, from 200 characteristics
+      length             8.934 mm
+      exit height        4.277 mm (0.000% from the exact area)
+      steepest wall      15.33 degrees
+      exit temperature   113.5 K
+
+    Supply pressures for a back pressure of 10 kPa, all absolute
+      throat chokes at   10.65 kPa
+      shock leaves above 22.08 kPa
+      open jet needs     66.78 kPa
+      jet is matched at  166.9 kPa
+      supply lasts below 255.0 kPa
+
+    kPa      kg/s  seconds  verdict  flow
+    167  0.001138   steady  usable   matched, with no shock
+    250  0.001704    20.94  usable   expands further outside the exit
+    280  0.001908    1.353  SHORT    expands further outside the exit
+    300  0.002044        0  SHORT    expands further outside the exit
+
+    280 kPa takes a tank of 147.8 liters or more, or a width of 3.558 mm or less.
+    300 kPa isn't below the tank's pressure.
+
+    Yes, the supply can run this nozzle for 10 s. Its lowest usable pressure is 167 kPa.
+
+    """
+  design = "--mach 2.5 --throat-height 2 --width 4 -o wall.csv"
+  helium = "--gamma 1.667 --gas-constant 2077 --temperature 350 --back-pressure 10"
+  source = "--tank-pressure 300 --tank-volume 20 --compressor 600"
+  with_tool(() => {
+    expect run_command("{design} {helium} {source} 167 250 280 300")
+      == CommandResult { stdout: expected }
+  })
+}
+
+test "a size that its option would refuse isn't advised" with scenarios {
+  with_tool(() => {
+    source = "--tank-pressure 1000 --tank-volume 1e-5 --run-time 1e29"
+    expect run_command("{bench} --mach 2 {source}").stdout
+      .contains("\n800 kPa takes a tank of over 1e30 liters, or a width of under 1e-30 mm.\n")
+  })
+}

@@ -1,4 +1,4 @@
-// The report that's printed: the nozzle, a row for each supply pressure, and the verdict.
+// The report that's printed: the nozzle, a row for each supply pressure, advice and the verdict.
 import unicode
 import ./contour { Contour, as_float }
 import ./gas { Positive }
@@ -8,7 +8,7 @@ import ./tank { Tank }
 
 pub fn text(shape: Nozzle, wall: Contour, tunnel: Tunnel, runs: [Run]) -> Text {
   warning = if shape.design.lines < enough_lines { "{coarse_warning(shape)}\n" } else { "" }
-  rows = pressure_table(tunnel, runs)
+  rows = pressure_table(tunnel, runs) + advice(tunnel, runs)
   "{warning}{summary(shape, wall, tunnel)}\n{rows}\n{verdict(wall, tunnel, runs)}\n"
 }
 
@@ -81,6 +81,53 @@ fn describe(regime: Regime) -> Text {
     :matched => "matched, with no shock"
     :underexpanded => "expands further outside the exit"
   }
+}
+
+// A blank line, and then one for each SHORT row. It's empty if there are none.
+fn advice(tunnel: Tunnel, runs: [Run]) -> Text {
+  source = tunnel.tank else return ""
+  lines = runs.filter(run => run.is_short()).map(run => remedy(tunnel, source, run.pressure))
+  if lines.is_empty() { "" } else { "\n{lines.join("\n")}\n" }
+}
+
+fn remedy(tunnel: Tunnel, source: Tank, pressure: Positive) -> Text {
+  if pressure >= source.pressure { return "{pressure} kPa isn't below the tank's pressure." }
+
+  // A figure that its option would refuse isn't given as one to take.
+  volume = advised_volume(tunnel, pressure).map(liters => "{liters} liters or more")
+    else "over 1e30 liters"
+  width = advised_width(tunnel, pressure).map(mm => "{mm} mm or less") else "under 1e-30 mm"
+  "{pressure} kPa takes a tank of {volume}, or a width of {width}."
+}
+
+fn advised_volume(tunnel: Tunnel, pressure: Positive) -> Text? {
+  // With the volume as it's printed, or more, a pressure that starts the nozzle is usable.
+  claim if result is some(printed) {
+    printed.to_float() is some(shown) and every wall: Contour {
+      every volume: Positive {
+        if volume >= shown and is_started(tunnel.run(wall, pressure).regime) {
+          tunnel.with_volume(volume).run(wall, pressure).is_usable()
+        }
+      }
+    }
+  }
+
+  rounded_up(try tunnel.volume_to_last(pressure))
+}
+
+fn advised_width(tunnel: Tunnel, pressure: Positive) -> Text? {
+  // With the width as it's printed, or less, a pressure that starts the nozzle is usable.
+  claim if result is some(printed) {
+    printed.to_float() is some(shown) and every wall: Contour {
+      every width: Positive {
+        if width <= shown and is_started(tunnel.run(wall, pressure).regime) {
+          tunnel.with_width(width).run(wall, pressure).is_usable()
+        }
+      }
+    }
+  }
+
+  rounded_down(try tunnel.width_to_last(pressure))
 }
 
 fn verdict(wall: Contour, tunnel: Tunnel, runs: [Run]) -> Text {

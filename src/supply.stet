@@ -1,7 +1,7 @@
 // What the nozzle does at each supply pressure, by one-dimensional flow with a normal shock.
 // Pressures are absolute, in kPa.
 import ./contour { Contour, as_float }
-import ./gas { AboveOne, Gas, Positive }
+import ./gas { AboveOne, Gas, Positive, least_positive, most_positive }
 import ./roots
 import ./tank { Draw, Tank }
 
@@ -144,6 +144,43 @@ pub fn Tunnel.lasts_below(self) -> F64? {
   if source.refill(@gas) >= @draw(source.pressure).mass_flow { return source.pressure }
 
   roots.bracket(0.0, source.pressure, pressure => not @lasts(pressure)).0
+}
+
+pub fn Tunnel.with_volume(self, volume: Positive) -> Tunnel {
+  Tunnel { ..self, tank: @tank.map(source => Tank { ..source, volume }) }
+}
+
+pub fn Tunnel.with_width(self, width: Positive) -> Tunnel { Tunnel { ..self, width } }
+
+// The smallest tank in which this pressure lasts, unless no size that can be given is enough. This
+// and the width are searched for by the test that marks a row, since a formula would round apart
+// from it.
+pub fn Tunnel.volume_to_last(self, pressure: Positive) -> Positive? {
+  claim (result is none) == not @with_volume(most_positive).lasts(pressure)
+  claim if result is some(least) {
+    every volume: Positive {
+      if volume >= least { @with_volume(volume).lasts(pressure) }
+    }
+  }
+
+  if not @with_volume(most_positive).lasts(pressure) { return none }
+
+  roots.bracket(least_positive, most_positive, volume => @with_volume(volume).lasts(pressure)).1
+}
+
+// How far the nozzle has to narrow for this pressure to last, unless no width that can be given will
+// do.
+pub fn Tunnel.width_to_last(self, pressure: Positive) -> Positive? {
+  claim (result is none) == not @with_width(least_positive).lasts(pressure)
+  claim if result is some(most) {
+    every width: Positive {
+      if width <= most { @with_width(width).lasts(pressure) }
+    }
+  }
+
+  if not @with_width(least_positive).lasts(pressure) { return none }
+
+  roots.bracket(least_positive, @width, width => not @with_width(width).lasts(pressure)).0
 }
 
 // In kg/s, from the Mach number in a section and its area over the throat's.
