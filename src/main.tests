@@ -4,6 +4,7 @@ import server/scenarios {
   CommandResult, check_all_or_nothing, check_concurrent, read_file, run_command,
 }
 import ./shock_model { model_match, model_shock, model_start, model_start_as_cut }
+import ./tank_model { TankModel }
 
 // The options that most cases share.
 const bench = "--throat-height 10 --throat-radius 0 --width 25 --lines 5 --out wall.csv 800"
@@ -773,5 +774,150 @@ test "a size that its option would refuse isn't advised" with scenarios {
     source = "--tank-pressure 1000 --tank-volume 1e-5 --run-time 1e29"
     expect run_command("{bench} --mach 2 {source}").stdout
       .contains("\n800 kPa takes a tank of over 1e30 liters, or a width of under 1e-30 mm.\n")
+  })
+}
+
+// Whether a figure is the exact value, rounded down or up to four digits.
+fn is_just_under(shown: F64, exact: F64) -> Bool { exact * 0.9989 <= shown <= exact * (1.0 + 1e-9) }
+fn is_just_over(shown: F64, exact: F64) -> Bool { exact * (1.0 - 1e-9) <= shown <= exact * 1.0011 }
+
+type Source = volume | compressor | both
+type Percents = List<Percent> where 1 <= it.size <= 4
+
+test "the seconds, the marks, the advice, the verdict and the exit code agree with a model" (
+  source: Source,
+  stiffness: Percent,
+  weight: Percent,
+  heat: Percent,
+  full: Percent,
+  size: Percent,
+  refill: Percent,
+  time: Percent,
+  supplies: Percents,
+) with scenarios {
+  model = TankModel {
+    gamma: 1.25 + F64(stiffness) * 0.0045,
+    constant: 100.0 + F64(weight) * 20.0,
+    temperature: 250.0 + F64(heat) * 2.0,
+    throat_height: 10.0,
+    width: 5.0,
+    tank_kpa: 300.0 + F64(full) * 10.0,
+    liters: if source is :compressor { 0.0 } else { F64(size) * 5.0 },
+    compressor: if source is :volume { 0.0 } else { F64(refill) * 50.0 },
+    run_time: F64(time) / 4.0,
+  }
+
+  pressures = supplies.map(drawn => F64(drawn) * 10.0)
+  with_tool(() => {
+    given = pressures.map(kpa => "{kpa}").join(" ")
+    result = run_command("--mach 2 --lines 12 -o wall.csv {model.options()} {given}")
+    text = read_file("wall.csv") else panic("it wasn't written")
+    as_cut = model_start_as_cut(model.gamma, csv.decode<contour.WallPoint>(text, ','))
+    start = 101.325 * max(model_start(model.gamma, 2.0), as_cut)
+    usable = pressures.filter(kpa => kpa > start and model.seconds(kpa) >= model.run_time)
+    short = pressures.filter(kpa => kpa > start and not usable.has(kpa))
+
+    // The warning, the nozzle and its pressures come before the table.
+    parts = result.stdout.split_text("\n\n").list()
+    expect parts.size == if short.is_empty() { 5 } else { 6 }
+    expect is_just_under(figure_after(parts[2], "supply lasts below"), model.lasts_below())
+
+    for at, kpa in pressures {
+      row = parts[3].lines()[at + 1].words().list()
+      if kpa <= start {
+        expect row[2] == "-" and row[3] == "UNUSABLE"
+        continue
+      }
+
+      expect row[3] == if usable.has(kpa) { "usable" } else { "SHORT" }
+      if model.seconds(kpa).is_finite() {
+        expect row[2].to_float() is some(shown) and is_just_under(shown, model.seconds(kpa))
+      } else {
+        expect row[2] == "steady"
+      }
+    }
+
+    if not short.is_empty() { expect_advice(parts[4].lines(), model, short) }
+
+    verdict = parts[parts.size - 1].lines()
+    expect result.exit_code == if usable.is_empty() { 1 } else { 0 }
+    if usable.min() is some(lowest) {
+      yes = "Yes, the supply can run this nozzle for {model.run_time} s."
+      expect verdict[0] == "{yes} Its lowest usable pressure is {lowest} kPa."
+
+      holding = usable.filter(kpa => kpa > 0.4 * 101.325 * model_match(model.gamma, 2.0)).min()
+      if holding is some(kpa) {
+        expect verdict.size == if kpa == lowest { 1 } else { 2 }
+        expect kpa == lowest or figure_after(verdict[1], "holds one is") == kpa
+      } else {
+        expect verdict[1].starts_with("An open jet may separate at every usable pressure")
+      }
+    } else if short.is_empty() {
+      expect verdict.size == 1 and verdict[0].contains("this nozzle, which needs more than")
+    } else {
+      expect verdict == ["No, the supply can't run this nozzle for {model.run_time} s."]
+    }
+  })
+}
+
+fn expect_advice(lines: [Str], model: TankModel, short: [F64]) {
+  expect lines.size == short.size
+  for at, kpa in short {
+    if kpa >= model.tank_kpa {
+      expect lines[at] == "{kpa} kPa isn't below the tank's pressure."
+      continue
+    }
+
+    expect lines[at].starts_with("{kpa} kPa takes ")
+    expect is_just_over(figure_after(lines[at], "a tank of"), model.liters_needed(kpa))
+    expect is_just_under(figure_after(lines[at], "a width of"), model.width_allowed(kpa))
+  }
+}
+
+// The figure just as it's printed, if there's one.
+fn printed_after(text: Str, label: Str) -> Text? {
+  word = (try text.cut_text("{label} ").1).cut(' ').0
+  if word.to_float() is none { none } else { word }
+}
+
+test "however absurd the tank is, the advice and the figure that it lasts below can be taken" (
+  source: Source,
+  margin: Excess,
+  size: Exponent,
+  refill: Exponent,
+  time: Exponent,
+  width: Exponent,
+  heat: Exponent,
+) with scenarios {
+  volume = if source is :compressor { "" } else { "--tank-volume 1e{size}" }
+  compressor = if source is :volume { "" } else { "--compressor 1e{refill}" }
+  full = 8.0 * (1.0 + 10.0.powi(margin))
+  supply_options = "--tank-pressure {full} {volume} {compressor} --run-time 1e{time}"
+  design = "--mach 2 --lines 5 --throat-height 10 --width 1e{width} --temperature 1e{heat}"
+  command = "{design} --back-pressure 1e-20 {supply_options} -o wall.csv"
+  with_tool(() => {
+    result = run_command("{command} 8")
+    expect result.exit_code == if result.stdout.contains("SHORT") { 1 } else { 0 }
+    expect not result.stdout.contains("NaN") and not result.stdout.contains("Infinity")
+
+    if printed_after(result.stdout, "a tank of") is some(liters) {
+      expect run_command("{command} --tank-volume {liters} 8").exit_code == 0
+    } else if result.exit_code == 1 {
+      expect run_command("{command} --tank-volume 1e30 8").exit_code == 1
+    }
+
+    if printed_after(result.stdout, "a width of") is some(mm) {
+      expect run_command("{command} --width {mm} 8").exit_code == 0
+    } else if result.exit_code == 1 {
+      expect run_command("{command} --width 1e-30 8").exit_code == 1
+    }
+
+    low = figure_after(result.stdout, "shock leaves above")
+    high = figure_after(result.stdout, "supply lasts below")
+    expect high <= full
+    if low < high {
+      between = run_command("{command} {low.nextafter(high)} {high.nextafter(low)}")
+      expect between.stdout.count("  usable  ") == 2
+    }
   })
 }

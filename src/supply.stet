@@ -168,8 +168,8 @@ pub fn Tunnel.volume_to_last(self, pressure: Positive) -> Positive? {
   roots.bracket(least_positive, most_positive, volume => @with_volume(volume).lasts(pressure)).1
 }
 
-// How far the nozzle has to narrow for this pressure to last, unless no width that can be given will
-// do.
+// How far the nozzle has to narrow for this pressure to last, unless no width that can be given
+// will do.
 pub fn Tunnel.width_to_last(self, pressure: Positive) -> Positive? {
   claim (result is none) == not @with_width(least_positive).lasts(pressure)
   claim if result is some(most) {
