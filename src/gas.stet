@@ -1,6 +1,7 @@
 // The relations of a perfect gas with constant specific heats. Angles are in radians, and a
 // "total" pressure or temperature is the one that the gas has when it's at rest.
 import ./roots
+import ./rounding { product_grows, quotient_grows }
 
 // A size, a pressure or the like. The range is far wider than any laboratory's, and is only there
 // so that products of a few of them can't overflow.
@@ -71,6 +72,34 @@ pub fn Gas.shock_recovery(self, mach: F64) -> F64 {
 pub fn Gas.mass_flux(self, mach: F64, total_pressure: F64, total_temperature: F64) -> F64 {
   temperature = total_temperature * @temperature_ratio(mach)
   total_pressure * @pressure_ratio(mach) * mach * (@gamma / (@constant * temperature)).sqrt()
+}
+
+// Sonic gas has cooled and expanded, but not to nothing. That's always so, but the prover can't
+// follow `exp`.
+pub fn Gas.has_sonic_state(self) -> Bool {
+  1e-31 <= @temperature_ratio(1.0) <= 1.0 and 1e-31 <= @pressure_ratio(1.0) <= 1.0
+}
+
+pub proof fn sonic_flux_rises(fluid: Gas, temperature: Positive, low: F64, high: F64) {
+  require fluid.has_sonic_state(), 0.0 <= low <= high <= 1e34
+  claim 0.0
+    <= fluid.mass_flux(1.0, low, temperature)
+    <= fluid.mass_flux(1.0, high, temperature)
+    <= 1e100
+
+  (cooling, expansion) = (fluid.temperature_ratio(1.0), fluid.pressure_ratio(1.0))
+  product_grows(1e-30, temperature, 1e-31, cooling)
+  product_grows(temperature, 1e30, cooling, 1.0)
+  product_grows(1e-30, fluid.constant, 1e-62, temperature * cooling)
+  product_grows(fluid.constant, 1e30, temperature * cooling, 1e30)
+  quotient_grows(fluid.gamma, 1e30, fluid.constant * (temperature * cooling), 1e-93)
+  root = (fluid.gamma / (fluid.constant * (temperature * cooling))).sqrt()
+  prove 0.0 <= root <= 1e63
+
+  product_grows(low, high, expansion, expansion)
+  product_grows(high, 1e34, expansion, 1.0)
+  product_grows(low * expansion * 1.0, high * expansion * 1.0, root, root)
+  product_grows(high * expansion * 1.0, 1e34, root, 1e63)
 }
 
 pub fn Gas.subsonic_mach(self, area_ratio: F64) -> F64 {

@@ -48,3 +48,8 @@ test "choked air obeys Fliegner's formula" {
 
 expect air.subsonic_mach(1.3398).is_near(0.5, 5e-5)
 expect air.supersonic_mach(25.0).is_near(5.0, 1e-12)
+
+test "every gas that can be given has a sonic state" {
+  gamma = each(1.0.nextafter(2.0), 1.0 + 1e-9, 1.05, 1.4, 1.67, 100.0, 1e15, 1e30)
+  expect Gas { ..air, gamma }.has_sonic_state()
+}

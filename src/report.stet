@@ -105,8 +105,8 @@ fn advised_volume(tunnel: Tunnel, pressure: Positive) -> Text? {
   claim if result is some(printed) {
     printed.to_float() is some(shown) and every wall: Contour {
       every volume: Positive {
-        if volume >= shown and is_started(tunnel.run(wall, pressure).regime) {
-          tunnel.with_volume(volume).run(wall, pressure).is_usable()
+        if tunnel.with_volume(volume).run(wall, pressure) returns again {
+          if volume >= shown and is_started(tunnel.run(wall, pressure).regime) { again.is_usable() }
         }
       }
     }
@@ -120,8 +120,8 @@ fn advised_width(tunnel: Tunnel, pressure: Positive) -> Text? {
   claim if result is some(printed) {
     printed.to_float() is some(shown) and every wall: Contour {
       every width: Positive {
-        if width <= shown and is_started(tunnel.run(wall, pressure).regime) {
-          tunnel.with_width(width).run(wall, pressure).is_usable()
+        if tunnel.with_width(width).run(wall, pressure) returns again {
+          if width <= shown and is_started(tunnel.run(wall, pressure).regime) { again.is_usable() }
         }
       }
     }
