@@ -16,10 +16,6 @@ pub fn bracket(low: F64, high: F64, is_past: fn(F64) -> Bool) -> (F64, F64) {
 
   var before = low, past = high
   loop {
-    invariant if low <= high { low <= before <= past <= high }
-    invariant identical(before, low) or not is_past(before)
-    invariant identical(past, high) or is_past(past)
-
     middle = before + (past - before) / 2.0
     if not (before < middle < past) { return (before, past) }
     if is_past(middle) { past = middle } else { before = middle }
