@@ -92,9 +92,17 @@ pub fn Tunnel.run(self, wall: Contour, pressure: Positive) -> Run {
       and pressure > @choking_pressure()
       and pressure > @starting_pressure(wall))
 
-  // Whether it lasts goes by the mass flow that's reported.
+  // Whether it lasts goes by the mass flow that's reported, and without a tank it always does.
   claim result.lasts == @lasts(pressure)
-  claim if is_started(result.regime) { identical(result.mass_flow, @draw(pressure).mass_flow) }
+  claim if @tank is none { result.lasts }
+  claim if is_started(result.regime) and @tank is some(source) {
+    result.lasts == source.lasts(Draw {
+      gas: @gas,
+      temperature: @temperature,
+      pressure,
+      mass_flow: result.mass_flow,
+    })
+  }
 
   // Wherever a shock is placed, it's between the throat and the lip, and the pressure is unusable.
   claim if result.regime is :shock_inside(shock) {
