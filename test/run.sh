@@ -33,6 +33,12 @@ awk -F, '
   END { exit (wrong || named != 1000 || y < 24.999 || y > 25.001) }
 ' fine.csv
 
+# A long list on the largest net. Each SHORT row gets its line of advice.
+expect_exit 0 "$PROGRAM" --mach 2 --lines 1000 --throat-height 10 --width 25 --out wall.csv \
+  --tank-pressure 6000 --tank-volume 50 $(seq 200 5199)
+test "$(grep -c '  SHORT  ' out)" -eq "$(grep -c ' kPa takes a tank of ' out)"
+test "$(grep -c '  SHORT  ' out)" -eq 4797
+
 expect_exit 3 "$PROGRAM" --mach 15 --lines 5 --throat-height 10 --width 25 --out rejected.csv 800
 test ! -e rejected.csv
 
