@@ -1,9 +1,10 @@
 # Notes
 
 ## Open questions
-- **What should a SHORT row be advised when the size that would last is outside the options' range?**
-  Such a figure would be refused if it were taken, which breaks rule 11. So that half of the line
-  reads "a tank of over 1e30 liters" or "a width of under 1e-30 mm". Only absurd inputs get there.
+- **What should a SHORT row be advised when the size that would last is outside the options'
+  range?** Such a figure would be refused if it were taken, which breaks rule 11. So that half of
+  the line reads "a tank of over 1e30 liters" or "a width of under 1e-30 mm". Only absurd inputs get
+  there.
 
 ## Rules that always hold
 1. The wall delivers even, parallel flow at the speed that I asked for: within 1% of the Mach number
@@ -33,8 +34,8 @@
 - A pressure that starts the nozzle but doesn't last is marked SHORT, and keeps its words about the
   flow. One that doesn't start it is UNUSABLE however long it lasts, and has "-" for its seconds.
 - A compressor with no `--tank-volume` has no reserve, so a pressure is steady or lasts 0 seconds.
-- The seconds and "supply lasts below" are rounded down. That figure is for a choked throat, is never
-  above the tank's pressure, and is given even if it's too low to start the nozzle.
+- The seconds and "supply lasts below" are rounded down. That figure is for a choked throat, is
+  never above the tank's pressure, and is given even if it's too low to start the nozzle.
 - Each SHORT row gets a line of advice, in the rows' order, whatever the verdict. The volume is the
   whole tank's, rounded up, and the width is rounded down. A pressure that isn't below the tank's is
   only told so.

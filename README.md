@@ -29,7 +29,7 @@ coordinates, and says which of your supply pressures can run it.
     An open jet may separate at that pressure. The lowest that holds one is 500 kPa.
 
 A closed test section needs more than "shock leaves above", and an open jet more than "open jet
-needs". A pressure between the two is usable, but is marked "may separate".
+needs". A pressure between the two starts the nozzle, but is marked "may separate".
 
 | Option | Default | What it sets |
 |-|-|-|
@@ -38,10 +38,45 @@ needs". A pressure between the two is usable, but is marked "may separate".
 | `--gamma`, `--gas-constant` | 1.4, 287.05 | The gas, which is air by default |
 | `--throat-radius` | twice the throat's height | The wall's curve after the throat. 0 gives the shortest nozzle |
 | `--lines` | 200 | The number of characteristics in each family, from 2 to 1,000 |
+| `--tank-pressure` | none | The pressure in the tank when it's full. It needs a volume, a compressor or both |
+| `--tank-volume` | none | The tank's size, in liters |
+| `--compressor` | none | Its flow, in liters a minute of the chosen gas at 101.325 kPa and 293.15 K |
+| `--run-time` | 10 | How many seconds a run must last. Like the two above, it needs `--tank-pressure` |
 
 It exits with 0 if a pressure is usable, 1 if none is, 2 for a bad command line, 3 if the design is
 rejected, and 4 if the output can't be written. A closed pipe gives 141. The coordinates are saved
 before the report is printed, so they're there even if the report is lost.
+
+## How long a tank lasts
+With `--tank-pressure`, a pressure is usable only if it starts the nozzle and lasts the run time.
+One that starts it but doesn't last is marked SHORT, and is told what would make it last.
+
+    $ tmp/main --mach 2 --throat-height 10 --width 25 --out wall.csv \
+        --tank-pressure 1000 --tank-volume 270 --compressor 500 150 200 350 1000
+    ...
+      supply lasts below 291.9 kPa
+
+     kPa     kg/s  seconds  verdict   flow
+     150  0.08852        -  UNUSABLE  shock inside at x = 14.10 mm, Mach 1.831
+     200   0.1180    16.97  usable    strong shocks at the lip; an open jet may separate
+     350   0.2065    7.580  SHORT     oblique shocks outside the exit
+    1000   0.5901        0  SHORT     expands further outside the exit
+
+    350 kPa takes a tank of 356.2 liters or more, or a width of 19.24 mm or less.
+    1000 kPa isn't below the tank's pressure.
+
+    Yes, the supply can run this nozzle for 10 s. Its lowest usable pressure is 200 kPa.
+    An open jet may separate at every usable pressure, and needs more than 317.2 kPa.
+
+Any pressure above "shock leaves above" and below "supply lasts below" is usable.
+
+A pressure that isn't below the tank's lasts 0 seconds. Otherwise it's `steady`, and lasts for ever,
+if the compressor gives at least its mass flow. Otherwise its seconds are:
+
+    liters × (tank kPa − supply kPa)
+    ÷ (gamma × gas constant × supply temperature × (its kg/s − compressor's kg/s))
+
+This allows for the tank's cooling, errs on the short side, and leaves out losses in the pipes.
 
 ## The coordinates
     x_mm,y_mm,characteristic
@@ -57,7 +92,8 @@ points, and add your own tool offset.
 
 ## Even flow
 Even means within 1% of the Mach number and 0.1 degree of the axis. That's promised for the default
-lines and radius, with a throat of 1 mm or more: for a smooth cut, and for a straight cut only in air.
+lines and radius, with a throat of 1 mm or more: for a smooth cut, and for a straight cut only in
+air.
 - In any other gas, cut a smooth curve. A straight cut is 0.14 degree off at Mach 5 with a gamma of
   1.1.
 - The speeds that were tested with the default lines and radius are below. No others were.
@@ -98,7 +134,8 @@ straight one. Below 50, the report opens with a warning.
 - The gas is perfect and dry. Check the exit temperature against condensation.
 
 ## What's proved, checked and tested
-**Proved,** for any run that finishes. No proof says that a design is accepted, or covers the physics.
+**Proved,** for any run that finishes. No proof says that a design is accepted, or covers the
+physics.
 - No characteristic is lost, and each one sent toward the wall is named by exactly one point of the
   contour, which is where it ends.
 - The contour starts at the throat and stops at the last characteristic. Every other point is one of
@@ -110,22 +147,33 @@ straight one. Below 50, the report opens with a warning.
   The formula for which side a point is on is only tested.
 - As a line is traced to the axis, each place where it meets a rising line is recorded in both. That
   the finished net has all of those corners is only tested.
-- A pressure is usable exactly when it's above the back pressure, the choking pressure and the one
-  that puts the shock in the exit. Working out those last two is only tested.
-- Any pressure above the figure that's made for "shock leaves above" is usable. That the figure was
-  rounded up is checked on every run, by reading its text back. That it's no higher than it has to
-  be, and its place in the report, are only tested.
-- Any pressure above the figure that's made for "open jet needs" is usable, and isn't one that may
-  separate. Its rounding is checked in the same way. That it's no higher than it has to be, its
-  place in the report, the matched pressure and the words in each row are only tested.
+- A pressure starts the nozzle exactly when it's above the back pressure, the choking pressure and
+  the one that puts the shock in the exit. Working out those last two is only tested.
+- A pressure that starts the nozzle is usable if it lasts the run time, by the rule above and at the
+  mass flow of its row, and is marked SHORT if not. Working out that flow and the compressor's, and
+  the seconds that are printed, are only tested.
+- Any pressure that lasts, and is above the figure that's made for "shock leaves above", is usable.
+  That the figure was rounded up is checked on every run, by reading its text back. That it's no
+  higher than it has to be, and its place in the report, are only tested.
+- Any pressure that lasts, and is above the figure that's made for "open jet needs", is usable and
+  isn't one that may separate. Its rounding is checked in the same way. That it's no higher than it
+  has to be, its place in the report, the matched pressure and the words in each row are only
+  tested.
+- The figure that's made for "supply lasts below" isn't above the tank's pressure, and any pressure
+  below it lasts. So one that's also above "shock leaves above" is usable. Its rounding is checked
+  in the same way. That it's no lower than it has to be, and its place in the report, are only
+  tested.
+- A pressure that starts the nozzle is usable with the volume that's made for its advice or any
+  more, and with the width or any less. Their rounding is checked in the same way. That they only
+  just last, that their options accept them, and that each SHORT row gets its line, are only tested.
 - If the lowest usable pressure may separate, the verdict says that an open jet may. The lowest that
   holds one is found whenever there is one. That the verdict names it, or else gives the figure, and
   that it adds nothing in other cases, is only tested.
 - A shock that's placed inside is between the throat and the lip, and its row says UNUSABLE.
 - Every pressure that you give goes to the report, in order, worked out for the wall that was saved.
-  The verdict says "Yes", and a run that finishes is given exit code 0, exactly when one is usable.
-  That the options reach the gas and the tunnel, and that the printed report has each row and
-  that verdict, is only tested.
+  The verdict says "Yes", and a run that finishes is given exit code 0, exactly when one and the
+  same pressure starts the nozzle and lasts. That the options reach the gas, the tunnel and the
+  tank, and that the printed report has each row and that verdict, is only tested.
 
 **Checked on every run,** with a proof that no contour is made without the check
 - No two lines of one family cross.
@@ -157,6 +205,10 @@ straight one. Below 50, the report opens with a warning.
 - The printed marks, the "shock leaves above" and "open jet needs" figures, the verdict, the line
   after it and the exit code, against that model too, by running the command on drawn designs and
   lists of pressures.
+- The seconds, the marks, "supply lasts below", the advice, the verdict and the exit code, against a
+  model of the tank, for drawn gases, tanks and lists of pressures. The advice is also taken, by
+  running the command again, for tanks, widths and run times from 1e-29 to 1e29.
+- That the seconds are no more than an insulated tank with no compressor would give.
 - That a net whose lines lean upstream is accepted with the larger radius and the extra lines that
   its refusal suggests, for drawn designs from Mach 6 to 6.8 with a gamma from 1.05 to 1.1.
 - That ordinary designs are accepted, the scaling to millimeters, the mass flow, the text of the

@@ -29,7 +29,7 @@ data Options {
   lines: LineCount = 200,             // how many characteristics to send toward the wall
   tank_pressure: Positive?,           // the pressure in the tank when it's full
   tank_volume: Positive?,             // the tank's size (none by default)
-  compressor: Positive?,              // its flow at 101.325 kPa and 293.15 K (none by default)
+  compressor: Positive?,              // inflow, at 101.325 kPa and 293.15 K (none by default)
   run_time: Positive?,                // how long a run must last (10 by default)
 }
   where tank_pressure is none or tank_volume is not none or compressor is not none,
