@@ -1,10 +1,11 @@
 # Notes
 
 ## Open questions
-- **What should a SHORT row be advised when the size that would last is outside the options'
-  range?** Such a figure would be refused if it were taken, which breaks rule 11. So that half of
-  the line reads "a tank of over 1e30 liters" or "a width of under 1e-30 mm". Only absurd inputs get
-  there.
+- **May `--min-step` leave out a point that has a number?** Its ticket would let one go, but then a
+  characteristic would end at no wall point, against SPEC.md and rule 2, which the ticket doesn't
+  lift. So such a step is rejected, and the message gives the largest that works. For Mach 2 with a
+  10 mm throat that's 0.093222 mm. Lifting rule 2 would put rule 1 at risk too: with a step of
+  0.28 mm, a straight cut of that nozzle would be 0.19 degree off.
 
 ## Rules that always hold
 1. The wall delivers even, parallel flow at the speed that I asked for: within 1% of the Mach number
@@ -22,7 +23,9 @@
 10. Any pressure above the printed "shock leaves above" and below the printed "supply lasts below"
     is usable.
 11. If I take the volume or the width that a SHORT row is advised, and change nothing else, that row
-    is usable.
+    is usable. "Over 1e30 liters" and "under 1e-30 mm" aren't figures to take, and aren't covered.
+12. In a file that's written with `--min-step`, no two points are closer along x than the step.
+13. Every point in that file is in the one that I'd get without the option, unchanged.
 
 ## Other rules
 - The nozzle is flat: two mirrored walls between parallel side plates.
@@ -38,7 +41,7 @@
   never above the tank's pressure, and is given even if it's too low to start the nozzle.
 - Each SHORT row gets a line of advice, in the rows' order, whatever the verdict. The volume is the
   whole tank's, rounded up, and the width is rounded down. A pressure that isn't below the tank's is
-  only told so.
+  only told so. A size outside its option's range reads "over 1e30 liters" or "under 1e-30 mm".
 - With a tank, "Yes" names the run time. So does "No" if some row is SHORT, and otherwise it gives
   the pressure that the nozzle needs.
 - A shock that stands exactly in the exit counts as inside.
@@ -65,5 +68,11 @@
   one leaves it.
 - Coordinates are rounded to 0.000001 mm. A design is rejected if two wall points would merge, or if
   the rounded exit's area would be more than 1% off.
+- With `--min-step`, the throat and every numbered point stay. The rest are taken in downstream
+  order, and each stays if it's at least the step from all that have. A gap of exactly the step is
+  enough, going by the written coordinates and by the step's first 15 digits or so.
+- With `--min-step`, the report counts the points that were written and left out, even if none were.
+  The rest of it is worked out from the wall that's written.
+- A design that's rejected without `--min-step` is rejected with it, for the same reason.
 - Sizes, pressures, the temperature, the gas constant, the compressor's flow and the run time are
   from 1e-30 to 1e30, so that the arithmetic can't overflow.

@@ -70,6 +70,10 @@ One that starts it but doesn't last is marked SHORT, and is told what would make
 
 Any pressure above "shock leaves above" and below "supply lasts below" is usable.
 
+Taking the advised volume or width makes its row usable. If no size that the option accepts would
+do, the line says "a tank of over 1e30 liters" or "a width of under 1e-30 mm", which aren't figures
+to take. An advised width makes no allowance for the side plates' boundary layer.
+
 A pressure that isn't below the tank's lasts 0 seconds. Otherwise it's `steady`, and lasts for ever,
 if the compressor gives at least its mass flow. Otherwise its seconds are:
 
