@@ -6,6 +6,8 @@ import ./geometry { Point }
 import ./net { end_of }
 import ./nozzle { Nozzle }
 
+part thinning
+
 pub type Millimeters = Decimal(6)
 
 pub data WallPoint {

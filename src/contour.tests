@@ -1,3 +1,5 @@
+import ./thinning_model { model_thinned }
+
 fn mach_two(lines: nozzle.LineCount) -> Nozzle {
   Nozzle(nozzle.Design { gas: gas.air, mach: 2.0, throat_radius: 4.0, lines })
 }
@@ -92,4 +94,45 @@ test "the wall follows the throat's circle in small steps, and then only straigh
   }
 
   expect arc_end - reached <= longest_step
+}
+
+test "a gap of exactly the step is enough, and a hair less isn't" {
+  (step, second_x) = each((1e-30, 45209), (0.045209, 45209), (0.0452090001, 90418), (0.05, 90418))
+  expect Contour(mach_two(200), 10.0).thinned(step).points[1].x.units == second_x
+}
+
+test "a step that would cost a characteristic its point is refused" {
+  wall = Contour(mach_two(200), 10.0)
+  expect wall.thinned(0.093222).points.count(point => point.characteristic is not none) == 200
+  expect wall.thinned(each(0.0932220001, 0.1, 29.491034, 30.0, 1e30)) fails StepTooWide {
+    widest: 0.093222,
+  }
+}
+
+// So few sizes of gap make ties common.
+type Gap = Int where 1 <= it <= 8
+
+test "thinning agrees with a model, and is refused just when that loses a number or is too short" (
+  between: List<(Gap, Bool)>,
+  last_gap: Gap,
+) {
+  var points: List<WallPoint> = [WallPoint { x: 0, y: 5, characteristic: none }], lines = 0
+  for (gap, is_numbered) in between + [(last_gap, true)] {
+    if is_numbered { lines += 1 }
+    last = points[points.size - 1]
+    points.push(WallPoint {
+      x: last.x + Millimeters.units(gap),
+      y: last.y + 0.000001,
+      characteristic: if is_numbered { lines } else { none },
+    })
+  }
+
+  wall = Contour { points }
+  step = Millimeters.units(each(1..=12))
+  expected = model_thinned(points, step)
+  if expected.count(point => point.characteristic is not none) == lines and wall.lip().x >= step {
+    expect wall.thinned(as_float(step)).points == expected
+  } else {
+    expect wall.thinned(as_float(step)) fails StepTooWide { .. }
+  }
 }
