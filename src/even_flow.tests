@@ -261,7 +261,7 @@ fn advised_lines(coarse: Design) -> List<LineCount> {
     back_pressure: 100.0,
   }
 
-  text = report.text(shape, Contour(shape, 10.0), tunnel, [])
+  text = report.text(shape, Contour(shape, 10.0), tunnel, [], none)
   text.lines()[1].words().filter_map(word => LineCount.of(try word.to_int()))
 }
 

@@ -1,7 +1,7 @@
 import cli
 import io
 import system
-import ./contour { Contour, Uncuttable }
+import ./contour { Contour, StepTooWide, Uncuttable }
 import ./gas { AboveOne, Gas, Positive }
 import ./net { Flaw }
 import ./nozzle { Design, LineCount, Nozzle, TooCoarse }
@@ -27,6 +27,7 @@ data Options {
   gamma: AboveOne = 1.4,              // the gas's ratio of specific heats
   gas_constant: Positive = 287.05,    // its specific gas constant, in J/(kg K)
   lines: LineCount = 200,             // how many characteristics to send toward the wall
+  min_step: Positive?,                // the least gap along x between points (none by default)
   tank_pressure: Positive?,           // the pressure in the tank when it's full
   tank_volume: Positive?,             // the tank's size (none by default)
   compressor: Positive?,              // inflow, at 101.325 kPa and 293.15 K (none by default)
@@ -48,6 +49,7 @@ Options is cli.Cli {
   temperature as "--temperature KELVIN",
   gamma as "--gamma RATIO",
   gas_constant as "--gas-constant R",
+  min_step as "--min-step MM",
   tank_pressure as "--tank-pressure KPA",
   tank_volume as "--tank-volume LITERS",
   compressor as "--compressor L_MIN",
@@ -71,7 +73,7 @@ fn run(options: Options) -> u8 {
   // Every pressure that was given is reported, in order, for the wall that was saved and the tank
   // that was given. The exit code is 0 exactly when one of them is usable.
   claim if succeeds {
-    any report.text(_, reported, setup, rows) returned _ {
+    any report.text(_, reported, setup, rows, _) returned _ {
       rows.size == options.pressures.size
         and identical(setup.tank, options.tank())
         and (every at, given in options.pressures {
@@ -91,7 +93,9 @@ fn run(options: Options) -> u8 {
     lines: options.lines,
   })
 
-  wall = Contour(shape, options.throat_height)
+  whole = Contour(shape, options.throat_height)
+  wall = if options.min_step is some(step) { whole.thinned(step) } else { copy whole }
+  left_out = options.min_step.map(_ => whole.points.size - wall.points.size)
   tunnel = Tunnel {
     gas: fluid,
     mach: options.mach,
@@ -105,7 +109,7 @@ fn run(options: Options) -> u8 {
   runs = options.pressures.map(pressure => tunnel.run(wall, pressure))
 
   save_contour(options.out.path(), wall)
-  io.with_stdout(add => add(report.text(shape, wall, tunnel, runs)))
+  io.with_stdout(add => add(report.text(shape, wall, tunnel, runs, left_out)))
   if supply.lowest_usable(runs) is none { exit_supply_too_weak } else { 0 }
 }
 
@@ -125,6 +129,7 @@ fn main() -> u8 {
       Flaw(flaw) => stop(exit_rejected, refusals.for_flaw(flaw))
       TooCoarse(sign) => stop(exit_rejected, refusals.for_coarse_net(sign))
       Uncuttable(reason) => stop(exit_rejected, refusals.for_contour(reason))
+      StepTooWide(step) => stop(exit_rejected, refusals.for_step(step))
       io.Error(reason) => stop(exit_not_written, "the output wasn't written: {reason}")
     }
   }

@@ -1,5 +1,5 @@
 // What the user is told when a design is rejected.
-import ./contour { Uncuttable }
+import ./contour { StepTooWide, Uncuttable }
 import ./net { Flaw }
 import ./nozzle { TooCoarse }
 
@@ -37,6 +37,11 @@ pub table for_contour(reason: Uncuttable) -> Str {
   :too_small   => "two wall points are less than 0.000001 mm apart. Try a larger --throat-height."
   :narrows     => "the net is rejected, because its wall narrows. Try more --lines."
   :rounded_off => "rounding to 0.000001 mm spoils the exit's area. Try a larger --throat-height."
+}
+
+pub fn for_step(step: StepTooWide) -> Text {
+  reason = "the points can't be that far apart, because the throat and each numbered one must stay"
+  "{reason}. Try a --min-step of {step.widest} or less."
 }
 
 expect for_flaw(:crossing(:toward_wall, 3, 5))

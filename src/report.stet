@@ -6,10 +6,12 @@ import ./nozzle { Nozzle }
 import ./supply { Regime, Run, Tunnel, is_started }
 import ./tank { Tank }
 
-pub fn text(shape: Nozzle, wall: Contour, tunnel: Tunnel, runs: [Run]) -> Text {
+// `left_out` counts the points that the wall lost to a least step, and is none if none was asked
+// for.
+pub fn text(shape: Nozzle, wall: Contour, tunnel: Tunnel, runs: [Run], left_out: Int?) -> Text {
   warning = if shape.design.lines < enough_lines { "{coarse_warning(shape)}\n" } else { "" }
   rows = pressure_table(tunnel, runs) + advice(tunnel, runs)
-  "{warning}{summary(shape, wall, tunnel)}\n{rows}\n{verdict(wall, tunnel, runs)}\n"
+  "{warning}{summary(shape, wall, tunnel, left_out)}\n{rows}\n{verdict(wall, tunnel, runs)}\n"
 }
 
 // With fewer, a wall can have the right exit area and still leave waves (even_flow.tests).
@@ -23,8 +25,10 @@ fn coarse_warning(shape: Nozzle) -> Text {
     """
 }
 
-fn summary(shape: Nozzle, wall: Contour, tunnel: Tunnel) -> Text {
+fn summary(shape: Nozzle, wall: Contour, tunnel: Tunnel, left_out: Int?) -> Text {
   area_error = (shape.design.area_error(wall.area_ratio()).abs() * 100.0).to_fixed(3)
+  points =
+    left_out.map(count => "  points             {wall.points.size} ({count} left out)\n") else ""
   lasting = lasting_pressure(tunnel).map(kpa => "  supply lasts below {kpa} kPa\n") else ""
   exit_temperature = tunnel.temperature * tunnel.gas.temperature_ratio(tunnel.mach)
   """
@@ -33,7 +37,7 @@ fn summary(shape: Nozzle, wall: Contour, tunnel: Tunnel) -> Text {
       exit height        {figure(2.0 * as_float(wall.lip().y))} mm ({area_error}% from the exact area)
       steepest wall      {figure(shape.steepest_angle.to_degrees())} degrees
       exit temperature   {figure(exit_temperature)} K
-
+    {points}
     Supply pressures for a back pressure of {tunnel.back_pressure} kPa, all absolute
       throat chokes at   {figure(tunnel.choking_pressure())} kPa
       shock leaves above {needed_pressure(wall, tunnel)} kPa
