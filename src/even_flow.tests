@@ -111,13 +111,19 @@ fn step(edit cells: List<Flux>, gamma: F64, height: F64, slope: F64, run: F64) {
 
 // The wall as it's cut in straight pieces from each point to the next.
 fn straight_cut(design: Design, throat_height: gas.Positive = 10.0) -> Line {
-  Contour(Nozzle(design), throat_height).points
-    .map(point => Point { x: as_float(point.x), y: as_float(point.y) })
+  corners(Contour(Nozzle(design), throat_height))
+}
+
+fn corners(wall: Contour) -> Line {
+  wall.points.map(point => Point { x: as_float(point.x), y: as_float(point.y) })
 }
 
 // The wall as it's cut along a cubic spline through the points, which leaves the lip level.
 fn smooth_cut(design: Design, throat_height: gas.Positive = 10.0) -> Line {
-  points = straight_cut(design, throat_height)
+  spline_through(straight_cut(design, throat_height))
+}
+
+fn spline_through(points: Line) -> Line {
   runs = List.filled_by(points.size - 1, at => points[at + 1].x - points[at].x)
   chords = List.filled_by(runs.size, at => (points[at + 1].y - points[at].y) / runs[at])
   var slopes = List.filled(points.size, 0.0)
@@ -216,6 +222,17 @@ test "the default lines and radius give even flow from a 1 mm throat, by either 
   (mach, gamma) = each((1.05, 1.4), (1.2, 1.67), (2.0, 1.4), (4.0, 1.2), (6.0, 1.4))
   design = Design { gas: Gas { ..gas.air, gamma }, mach, throat_radius: 4.0, lines: 200 }
   worst = unevenness(each(smooth_cut(design, 1.0), straight_cut(design, 1.0)), mach, gamma)
+  expect worst.speed < 0.01 and worst.degrees < 0.1
+}
+
+test "the widest step that's accepted still gives even flow, by either kind of cut" {
+  set_time_limit(120s)
+
+  mach = each(1.05, 2.0, 3.0, 6.0)
+  whole = Contour(Nozzle(Design { gas: gas.air, mach, throat_radius: 4.0, lines: 200 }), 1.0)
+  thinned = whole.thinned(1e30) catch e { whole.thinned(as_float(e.widest)) }
+  points = corners(thinned)
+  worst = unevenness(each(spline_through(points), points), mach, 1.4)
   expect worst.speed < 0.01 and worst.degrees < 0.1
 }
 

@@ -33,6 +33,18 @@ awk -F, '
   END { exit (wrong || named != 1000 || y < 24.999 || y > 25.001) }
 ' fine.csv
 
+# The same with a least step. Every number stays, no gap is short, and no line is new.
+expect_exit 0 "$PROGRAM" --mach 5 --lines 1000 --throat-height 2 --width 25 --min-step 0.01 \
+  --out thinned.csv 3000
+awk -F, '
+  NR > 2 && ($1 - x) * 1e6 < 9999.5 { wrong = 1 }
+  NR > 1 && $3 != "" && $3 != ++named { wrong = 1 }
+  { x = $1 }
+  END { exit (wrong || named != 1000) }
+' thinned.csv
+test "$(grep -cvxFf fine.csv thinned.csv)" -eq 0
+expect_text out " $(($(wc -l < thinned.csv) - 1)) ($(grep -cvxFf thinned.csv fine.csv) left out)"
+
 # A long list on the largest net. Each SHORT row gets its line of advice.
 expect_exit 0 "$PROGRAM" --mach 2 --lines 1000 --throat-height 10 --width 25 --out wall.csv \
   --tank-pressure 6000 --tank-volume 50 $(seq 200 5199)
