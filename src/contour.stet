@@ -20,6 +20,7 @@ WallPoint is csv.Csv { x as "x_mm", y as "y_mm" }
 
 pub type Contour { pub readonly points: List<WallPoint> }
   claim @points.size >= 2 and @points[0].x == 0
+  claim @points[@points.size - 1].characteristic is not none
   claim opens_downstream(@points)
 
 // A wall that narrowed anywhere would compress the flow into a shock.

@@ -1,7 +1,7 @@
 import cli
 import io
 import system
-import ./contour { Contour, StepTooWide, Uncuttable }
+import ./contour { Contour, Millimeters, StepTooWide, Uncuttable }
 import ./gas { AboveOne, Gas, Positive }
 import ./net { Flaw }
 import ./nozzle { Design, LineCount, Nozzle, TooCoarse }
@@ -81,6 +81,24 @@ fn run(options: Options) -> u8 {
         })
         and (result == 0) == rows.any(row => row.is_usable())
         and save_contour(_, reported) returned _
+    }
+  }
+
+  // With a least step, the saved points are that far apart. Each is a point of the wall that's
+  // saved without one, and no characteristic has lost its own.
+  claim before save_contour(_, saved) {
+    any Contour.new(_, _) returned designed {
+      if options.min_step is some(min_step) {
+        Millimeters.from_float(min_step, :ceiling) is some(gap)
+          and contour.is_spaced(saved.points, gap)
+          and (every point in saved.points { designed.points.has(point) })
+          and every number: Int {
+            saved.points.count(point => point.characteristic == number)
+              == designed.points.count(point => point.characteristic == number)
+          }
+      } else {
+        saved.points == designed.points
+      }
     }
   }
 
