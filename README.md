@@ -38,6 +38,7 @@ needs". A pressure between the two starts the nozzle, but is marked "may separat
 | `--gamma`, `--gas-constant` | 1.4, 287.05 | The gas, which is air by default |
 | `--throat-radius` | twice the throat's height | The wall's curve after the throat. 0 gives the shortest nozzle |
 | `--lines` | 200 | The number of characteristics in each family, from 2 to 1,000 |
+| `--min-step` | none | The least distance along x between the file's points |
 | `--tank-pressure` | none | The pressure in the tank when it's full. It needs a volume, a compressor or both |
 | `--tank-volume` | none | The tank's size, in liters |
 | `--compressor` | none | Its flow, in liters a minute of the chosen gas at 101.325 kPa and 293.15 K |
@@ -94,6 +95,22 @@ one. The last column names the characteristic that ends at that point, and is em
 that only trace the throat's arc and the stretch just after it. Cut a smooth curve through the
 points, and add your own tool offset.
 
+### Keeping the points apart
+If your mill stutters on short moves, give `--min-step`. Points are left out, and never moved or
+added, until no two are closer along x than the step, as they're written. A gap of exactly the step
+is enough. The report counts them, and the rest of it is for the wall that's written.
+
+    $ tmp/main --mach 2 --throat-height 10 --width 25 --min-step 0.05 --out wall.csv 800
+    ...
+      exit temperature   162.9 K
+      points             213 (85 left out)
+
+The throat and every point with a number stay, since each characteristic has to end at a point of
+the wall. The rest are taken in downstream order, and each stays if it's at least the step from all
+that have stayed. If two that must stay are closer than the step, the design is rejected, and you're
+told the widest step that works. That's 0.093222 mm for this nozzle. A larger nozzle allows a wider
+one, and so do fewer `--lines`, but see "How many lines".
+
 ## Even flow
 Even means within 1% of the Mach number and 0.1 degree of the axis. That's promised for the default
 lines and radius, with a throat of 1 mm or more: for a smooth cut, and for a straight cut only in
@@ -110,6 +127,8 @@ air.
   | Gamma 1.1 | 5 | not promised |
 
   With other lines or radii, the tests go up to Mach 8, as the last section says.
+- The promise covers any `--min-step` that's accepted. That's tested only at the widest step, in air
+  at Mach 1.05, 2, 3 and 6, cut both ways. The other figures for the flow are without the option.
 - A smaller throat is accepted, but rounding to 0.000001 mm roughens its wall, most of all near
   Mach 1. A 0.05 mm throat at Mach 1.05 is over 1% off, with no warning.
 
@@ -146,6 +165,11 @@ physics.
   the 100 steps of the throat's arc, up to the wall's steepest angle, or one of those that are made
   to lead out of it. That their formulas give the right places, and that enough of them are kept,
   is only tested.
+- With `--min-step`, no two of the saved points are closer along x than the step, rounded up to
+  0.000001 mm. Each is a point of the contour that's saved without the option, unchanged, and the
+  throat, the lip and every numbered point stay. The step is refused exactly when two of those are
+  closer than it, or it's too large for a coordinate. Which of the other points stay, the count in
+  the report and the step that a refusal advises are only tested, against a model.
 - A net passes the check for crossings exactly when its lines run downstream, no corner of a line is
   on the wrong side of any other line of its family, and its wall points are in downstream order.
   The formula for which side a point is on is only tested.
@@ -192,6 +216,7 @@ physics.
     corner.
   - With the default lines and radius and a 1 mm throat: five designs from Mach 1.05 to 6, cut both
     ways, and one with a gamma of 1.1, cut smooth. All are within 1% and 0.1 degree.
+  - The same for four designs in air, cut both ways, at the widest `--min-step` that's accepted.
   - Cut smooth: eight contours of 50 lines from Mach 1.1 to 5, and three whose throat's radius is
     0.2 mm or less, within 0.1 degree and 0.2%. That Mach number, like those under "How many
     lines", leaves out the tenth of the exit by the wall, where the solver's own losses gather.
@@ -199,10 +224,11 @@ physics.
     1% and 0.1 degree.
   - Nothing is marched below Mach 1.05 or above Mach 8, or above Mach 3 behind a sharp corner.
 - That a smooth cut never turns outward by 0.1 degree past the arc, for drawn designs of 50 to 75
-  lines, with throats from 1 to 100 mm and radii from 0.001 to 100 mm.
+  lines, with throats from 1 to 100 mm, radii from 0.001 to 100 mm and no `--min-step`.
 - The gas relations, against published tables, and the shock's position, against a model built on
   the conservation laws, for drawn gases and speeds, with sharp and rounded throats. A weak shock on
   the throat's arc is within 0.001 mm and 0.5% of the arc's length of its place on the exact circle.
+  With `--min-step` it's placed on the straight pieces that are left, and can be further off.
 - The choking and starting pressures, against the same model, to one part in a billion, for drawn
   gases and speeds. Just short of the start a shock is inside, and just past it the pressure is
   usable. The start is the higher of the exact nozzle's and that of the wall as it's written.
