@@ -1,0 +1,65 @@
+# Reviews
+
+## 2027-01-08, of 57d70ea
+
+### Bug: an accepted `--min-step` breaks the promise of parallel flow for a straight cut
+**Input.** `--mach 2 --throat-height 10 --width 25 --min-step 0.093222 --out wall.csv 800`, cut
+straight from point to point. That's the step that the program advises when it refuses 0.1.
+
+**Right answer.** A wall whose flow leaves within 0.1 degree of the axis, or else a refusal. Rule 1
+in NOTES.md promises that for a straight cut in air with the default lines and radius, and README.md
+says that "the promise covers any `--min-step` that's accepted".
+
+**What it did.** It exits with 0 and no warning, and writes a wall whose flow leaves up to 0.16
+degree off. It's over 0.1 degree in narrow bands that add up to 3.5% of the exit's height, and the
+worst is in the core, at y = 5.19 mm of 8.44. The ticket's own step of 0.05 is over too.
+
+These are the worst angles in degrees, for air and a 10 mm throat, by two solvers written for this
+review. One marches the Euler equations along streamlines, and the other tracks each wave, with no
+grid.
+
+| `--mach` | `--min-step` | March, 6,400 cells | Wave tracking | Height that's over 0.1 |
+|-|-|-|-|-|
+| 2 | none | 0.055 | 0.077 | none |
+| 2 | 0.05 (a ticket case) | 0.103 | 0.123 | 0.8% |
+| 2 | 0.093222 (the widest) | 0.137 | 0.158 | 3.5% |
+| 2.5 | 0.12333 (the widest) | 0.120 | 0.146 | 3.6% |
+| 3 | 0.1 (a ticket case) | 0.112 | 0.141 | 4.0% |
+| 3 | 0.152247 (the widest) | 0.155 | 0.168 | 5.2% |
+
+**To see it with the project's own solver,** set `cell_count` to 6400 in src/even_flow.tests, and
+pass `corners(whole.thinned(0.093222))` to `unevenness`, for Mach 2 and a 10 mm throat. It gives
+0.144 degree, in under 3 minutes. A coarser march blurs the bands: mine reads 0.053 for that wall
+with 400 cells, which is what the tests use, and 0.091 with 1,600.
+
+The Mach number stayed within 1% in these cases. Every smooth cut that could be marched stayed
+within both limits, thinned or not.
+
+### For the owner to decide
+- **Is a straight cut good enough even without `--min-step`?** It has no margin from Mach 2.2 to 4.
+  Wave tracking gives 0.095 to 0.116 degree there, with under 0.3% of the height over 0.1. That's
+  too close to the method's own error to count as a bug. README.md's other figures for straight
+  cuts read low too: 0.25 degree for 50 lines at Mach 3 is 0.32 with 1,600 cells.
+- **Should the report warn of a wall that's known to be uneven?** README.md names these gaps, but
+  the report says nothing:
+  - a straight cut of 50 lines (0.32 degree, as above)
+  - a straight cut in another gas (0.17 degree at Mach 5 with a gamma of 1.1)
+  - a throat under 1 mm (2.6% and 0.45 degree for 0.05 mm at Mach 1.05, cut straight).
+- **Is it enough that the widest step is so small?** The ticket's nozzle can't be had with a step of
+  0.1 mm, since no numbered point is ever left out. That's the open question in NOTES.md. The bug
+  above is a reason not to allow wider steps for a straight cut.
+
+### What else was tried, with no bug found
+- The 15 examples and the 8 ticket cases.
+- 3,000 random designs, a fifth of them absurd, with no panic. Each accepted one was thinned at four
+  steps against an exact model: the widest, 0.000001 mm more, one of its own gaps and a random one.
+  Only steps of over 1e10 mm differed, which is the limit of 15 digits in NOTES.md. For the ordinary
+  ones, the marks, mass flow, seconds and exit code matched a model, and the advice worked.
+- Smooth cuts by two kinds of spline, with and without the widest step, up to Mach 20 and for gammas
+  from 1.05 to 3. Thinned walls march at Mach 8 and 10, where the tests' solver breaks down.
+- A 1 mm throat near Mach 1. My march mostly breaks down from Mach 1.005 to 1.02, so a smooth cut is
+  unconfirmed there. By wave tracking, a straight one at Mach 1.01 to 1.03 is within both limits.
+- Pressures on each side of every printed figure, and at the tank's. A weak shock moved by 0.01 mm
+  at most with the widest step at Mach 2, and kept its verdict.
+- Malformed numbers, and `--out` as a link, a dangling link, a pipe, a folder and standard output.
+- 1,000 lines with a step, a tank and 5,000 pressures, which took 5 s.
