@@ -158,50 +158,53 @@ straight one. Below 50, the report opens with a warning.
 
 ## What's proved, checked and tested
 **Proved,** for any run that finishes. No proof says that a design is accepted, or covers the
-physics.
-- No characteristic is lost, and each one sent toward the wall is named by exactly one point of the
-  contour, which is where it ends.
-- The contour starts at the throat and stops at the last characteristic. Every other point is one of
-  the 100 steps of the throat's arc, up to the wall's steepest angle, or one of those that are made
-  to lead out of it. That their formulas give the right places, and that enough of them are kept,
-  is only tested.
-- With `--min-step`, no two of the saved points are closer along x than the step, rounded up to
-  0.000001 mm. Each is a point of the contour that's saved without the option, unchanged, and the
-  throat, the lip and every numbered point stay. The step is refused exactly when two of those are
-  closer than it, or it's too large for a coordinate. Which of the other points stay, the count in
-  the report and the step that a refusal advises are only tested, against a model.
-- A net passes the check for crossings exactly when its lines run downstream, no corner of a line is
-  on the wrong side of any other line of its family, and its wall points are in downstream order.
-  The formula for which side a point is on is only tested.
-- As a line is traced to the axis, each place where it meets a rising line is recorded in both. That
-  the finished net has all of those corners is only tested.
+physics, so even flow isn't proved.
+
+The proofs are about the values inside the program. For all of them, these steps are only tested:
+passing your options to the design, the gas and the tank, scaling to millimeters, and putting the
+points, rows, figures and verdict into the file and the report.
+
+*The wall*
+- No characteristic is lost. Each one sent toward the wall ends at exactly one point, which has its
+  number.
+- The wall starts at the throat and stops at the last characteristic. Any other point without a
+  number was made for the throat's arc or the stretch just after it. That those are in the right
+  places, and that there are enough of them, is only tested.
+- A net passes the check for crossings exactly when its lines run downstream, its wall points are in
+  downstream order, and no corner of a line is on the wrong side of another line of its family.
+  Telling which side a corner is on is only tested. Each meeting of two lines is recorded as a
+  corner of both, but that the finished net still has them all is only tested.
+
+*With `--min-step`*
+- No two points are closer along x than the step.
+- No point is moved or added, and the throat, the lip and every numbered point stay. Which of the
+  others stay, and the count in the report, are only tested.
+- A step is refused exactly when two points that must stay are closer than it. The step that's
+  advised in its place is only tested.
+
+*The pressures*
+- Every pressure that you give is worked out, in order, for the wall that was saved.
 - A pressure starts the nozzle exactly when it's above the back pressure, the choking pressure and
   the one that puts the shock in the exit. Working out those last two is only tested.
-- A pressure that starts the nozzle is usable if it lasts the run time, by the rule above and at the
-  mass flow of its row, and is marked SHORT if not. Working out that flow and the compressor's, and
-  the seconds that are printed, are only tested.
-- Any pressure that lasts, and is above the figure that's made for "shock leaves above", is usable.
-  That the figure was rounded up is checked on every run, by reading its text back. That it's no
-  higher than it has to be, and its place in the report, are only tested.
-- Any pressure that lasts, and is above the figure that's made for "open jet needs", is usable and
-  isn't one that may separate. Its rounding is checked in the same way. That it's no higher than it
-  has to be, its place in the report, the matched pressure and the words in each row are only
-  tested.
-- The figure that's made for "supply lasts below" isn't above the tank's pressure, and any pressure
-  below it lasts. So one that's also above "shock leaves above" is usable. Its rounding is checked
-  in the same way. That it's no lower than it has to be, and its place in the report, are only
-  tested.
-- A pressure that starts the nozzle is usable with the volume that's made for its advice or any
-  more, and with the width or any less. Their rounding is checked in the same way. That they only
-  just last, that their options accept them, and that each SHORT row gets its line, are only tested.
-- If the lowest usable pressure may separate, the verdict says that an open jet may. The lowest that
-  holds one is found whenever there is one. That the verdict names it, or else gives the figure, and
-  that it adds nothing in other cases, is only tested.
 - A shock that's placed inside is between the throat and the lip, and its row says UNUSABLE.
-- Every pressure that you give goes to the report, in order, worked out for the wall that was saved.
-  The verdict says "Yes", and a run that finishes is given exit code 0, exactly when one and the
-  same pressure starts the nozzle and lasts. That the options reach the gas, the tunnel and the
-  tank, and that the printed report has each row and that verdict, is only tested.
+- A pressure that starts the nozzle is usable if it lasts the run time, by the rule under "How long
+  a tank lasts", and is SHORT if not. Working out the nozzle's flow, the compressor's flow and the
+  printed seconds is only tested.
+- The verdict is "Yes", and the exit code is 0, exactly when one and the same pressure starts the
+  nozzle and lasts.
+- If the lowest usable pressure is marked "may separate", the verdict warns of it, and the lowest
+  usable one without that mark is found if there is one. That the right pressures get the mark, and
+  the rest of the warning's words, are only tested.
+
+*The figures and the advice*
+- Any pressure above "shock leaves above" is usable if it lasts.
+- Any pressure above "open jet needs" is usable if it lasts, and isn't marked "may separate".
+- Any pressure below "supply lasts below" lasts, and that figure is never above the tank's pressure.
+- A SHORT row becomes usable with its advised volume or more, or with its advised width or less.
+  That advice is given, and that the options accept it, is only tested.
+
+Each of those figures is rounded to the safe side, which is checked on every run. That none is more
+cautious than it has to be is only tested.
 
 **Checked on every run,** with a proof that no contour is made without the check
 - No two lines of one family cross.
