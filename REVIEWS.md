@@ -63,3 +63,58 @@ within both limits, thinned or not.
   at most with the widest step at Mach 2, and kept its verdict.
 - Malformed numbers, and `--out` as a link, a dangling link, a pipe, a folder and standard output.
 - 1,000 lines with a step, a tank and 5,000 pressures, which took 5 s.
+
+## 2027-01-08, a second look, of 049954f
+No new bug. The one above is still there: a third solver, written for this review, gives 0.145
+degree for its input. That solver marches the Riemann invariants along streamlines, with no losses.
+
+### For the owner to decide
+- **Should `--min-step` be refused, or warned of, where it spoils a smooth cut?** With a small
+  radius it can leave out the throat's whole arc.
+  `--mach 2 --throat-height 10 --width 25 --lines 50 --throat-radius 1 --min-step 0.3 --out wall.csv 800`
+  exits with 0 and no warning, and its flow leaves about 0.8 degree off, even if it's cut smooth.
+  Rule 1 covers only the default lines and radius, so I don't count this as a bug. But README.md
+  offers fewer lines as the way to a wider step, and both it and the report's warning say that 50
+  will do for a smooth cut.
+
+  These are the worst angles in degrees, for air and a 10 mm throat, along the tests' spline, with
+  3,200 cells. A natural spline gives much the same with the step.
+
+  | `--mach` | `--lines` | Radius | Step | Without the step | With it | Height that's over 0.1 |
+  |-|-|-|-|-|-|-|
+  | 2 | 50 | 1 | 0.3 | 0.01 | 0.85 | 38% |
+  | 3 | 50 | 1 | 0.5 | 0.01 | 0.79 | 92% |
+  | 2 | 200 | 0.2 | 0.05 | 0.01 | 0.30 | 2.5% |
+  | 2 | 50 | default | 0.3 | 0.02 | 0.15 | 1.3% |
+
+  The project's own solver, with its 400 cells, gives 0.78 and 0.71 for the first two rows. It reads
+  0.04 for the third, whose band is narrow, and mine reads 0.09 there with so few cells.
+- **Should README.md say that a smooth cut has to leave the lip level?** The tests' spline does, but
+  a user is told only to "cut a smooth curve". A natural spline leaves the lip 0.12 degree off for
+  Mach 2 with 50 lines, and 0.14 for Mach 4.4 with a gamma of 1.02 and the default lines. It's over
+  0.1 only in the 0.4% of the height by the wall.
+- **Should README.md say that the compressor's gas is taken to be at `--temperature`?** The seconds
+  "err on the short side" if it is. If gas at 293.15 K feeds an insulated tank at 400 K, my model of
+  the tank lasted as little as 7% of the printed time.
+
+### What else was tried, with no bug found
+- The promise for a smooth cut at steps below the widest too: 491 drawn designs with the default
+  lines and radius, from Mach 1.03 to 9, for five gases and throats of 1 to 50 mm, by two splines.
+  The worst were 0.08 degree and 0.44%, with 800 cells.
+- What the last review couldn't march: a 1 mm throat from Mach 1.002 to 1.03 is within both limits,
+  cut either way (at worst 0.08 degree and 0.75%). My march holds the flow just above sonic there.
+- Air from Mach 5 to 28, cut both ways, and smooth cuts for gammas down to 1.001, are within both.
+  So are smooth cuts of 50 and 200 lines with radii from 0 to 1,000 mm and no step. A straight cut
+  of a long throat reaches 0.11 degree, which is outside the promise.
+- 160 speeds from Mach 1.0001 to 30, for each of 12 setups. None was refused between two that were
+  accepted.
+- The refusals' advice, for 1,500 drawn designs, of which 359 were refused. More lines or the
+  suggested change of radius cured all but 12, which were above Mach 6 with a gamma of 1.2 or less.
+- 400 drawn tanks with a compressor, against a model that follows the tank's temperature. With the
+  compressor's gas at the supply's temperature, the printed seconds were never too long.
+- A shock's place on a thinned wall of 50 lines, which moved by about 0.04 mm at most.
+- The output: 20 runs into one file at once, a write that's cut short, a full or closed standard
+  output, the report sent to the same file, a hard link, and long or non-UTF-8 names. No run left
+  half a file, and each failed write was reported.
+- Commas in numbers, an option with its value left out, and pressures among the options. An option
+  that's given twice takes its last value, with no warning.
