@@ -7,6 +7,7 @@ import ./geometry { Line, Point }
 import ./nozzle { Design, LineCount, Nozzle }
 import ./report
 import ./supply { Tunnel }
+import ./wave_model { worst_bands }
 
 // With fewer cells, the march itself loses enough pressure along the wall to show at Mach 4.
 const cell_count = 400
@@ -365,4 +366,34 @@ test "the march notices a wall that was shaped for another gas" {
   design = Design { gas: gas.air, mach: 2.4, throat_radius: 4.0, lines: 200 }
   worst = unevenness(each(straight_cut(design), smooth_cut(design)), 2.4, 1.37)
   expect worst.core_speed > 0.01 and worst.degrees > 0.1
+}
+
+// Each row has the degrees that README.md gives. Following the waves errs on the high side.
+test "a step can leave the flow as uneven as README.md says, where the whole wall doesn't" {
+  set_time_limit(120s)
+
+  // The radii are 1, 0.2 and 20 mm.
+  (lines, throat_radius, min_step, is_smooth, degrees) = each(
+    (50, 0.2, 0.3, true, 0.85),
+    (200, 0.04, 0.05, true, 0.32),
+    (50, 4.0, 0.3, true, 0.15),
+    (200, 4.0, 0.093222, false, 0.14),
+    (200, 4.0, 0.05, false, 0.11),
+  )
+  whole = Contour(Nozzle(Design { gas: gas.air, mach: 2.0, throat_radius, lines }), 10.0)
+  worst = [whole.thinned(min_step), whole].map(wall => {
+    worst_bands(if is_smooth { spline_through(corners(wall)) } else { corners(wall) }, 2.0, 1.4)
+  })
+
+  expect degrees <= worst[0].degrees < degrees + 0.05
+  expect worst[1].speed < 0.01 and worst[1].degrees < if is_smooth { 0.04 } else { 0.1 }
+}
+
+test "following the waves agrees with the march, where the bands are wide" {
+  set_time_limit(120s)
+
+  wall = smooth_cut(Design { gas: gas.air, mach: 2.4, throat_radius: 4.0, lines: 50 })
+  (marched, followed) = (unevenness(wall, 2.4, 1.3), worst_bands(wall, 2.4, 1.3))
+  expect followed.degrees.is_near(marched.degrees, 0.05) and marched.degrees > 0.5
+  expect followed.speed.is_near(marched.speed, 0.003) and marched.speed > 0.03
 }
