@@ -929,6 +929,63 @@ fn written_points() -> List<contour.WallPoint> {
   csv.decode<contour.WallPoint>(read_file("wall.csv") else panic("it wasn't written"), ',')
 }
 
+const smooth_cut_warning = """
+  WARNING: with points left out, even a smooth cut may leave the flow uneven.
+  For a smooth cut, use at least the default --lines and --throat-radius, or drop --min-step.
+
+  """
+
+test "a step that spoils a smooth cut is warned of" with scenarios {
+  expected = """
+    {smooth_cut_warning}
+    Flat nozzle for Mach 2, from 50 characteristics
+      length             24.43 mm
+      exit height        16.87 mm (0.001% from the exact area)
+      steepest wall      13.19 degrees
+      exit temperature   162.9 K
+      points             53 (107 left out)
+
+    Supply pressures for a back pressure of 101.325 kPa, all absolute
+      throat chokes at   111.5 kPa
+      shock leaves above 176.2 kPa
+      open jet needs     317.2 kPa
+      jet is matched at  792.8 kPa
+
+    kPa    kg/s  verdict  flow
+    800  0.4721  usable   matched, with no shock
+
+    Yes, the supply can run this nozzle. Its lowest usable pressure is 800 kPa.
+
+    """
+  with_tool(() => {
+    expect run_command("{by_default} --mach 2 --lines 50 --throat-radius 1 --min-step 0.3 800")
+      == CommandResult { stdout: expected }
+  })
+}
+
+// The report without a step, but for the line that counts the points.
+fn with_count(usual: Str, count: Str) -> Text {
+  usual.replace(" K\n", " K\n  points             {count}\n")
+}
+
+test "any fewer lines or any less radius than the default puts a smooth cut in doubt"
+    with scenarios {
+  (design, step, count) = each(
+    ("--lines 50", "0.3", "53 (96 left out)"),
+    ("--lines 199", "0.05", "214 (82 left out)"),
+    ("--throat-radius 0.2", "0.05", "205 (24 left out)"),
+    ("--throat-radius 19.99", "0.05", "213 (84 left out)"),
+    ("--throat-radius 19.999999999999996", "0.05", "213 (85 left out)"),
+    ("--lines 300 --throat-radius 19", "0.05", "308 (87 left out)"),
+    ("--lines 199 --throat-radius 40", "0.05", "215 (81 left out)"),
+  )
+  with_tool(() => {
+    usual = run_command("{by_default} --mach 2 {design} 800").stdout
+    expect run_command("{by_default} --mach 2 {design} --min-step {step} 800")
+      == CommandResult { stdout: "{smooth_cut_warning}\n{with_count(usual, count)}" }
+  })
+}
+
 test "a least step leaves points out, and the report counts them" with scenarios {
   expected = """
     Flat nozzle for Mach 2, from 200 characteristics
@@ -968,11 +1025,12 @@ test "the points are counted even if none is left out, and the rest is as before
     ("800", "0.045209", "222 (76 left out)"),
     ("800", "0.04521", "220 (78 left out)"),
     ("--throat-radius 0 500", "0.05", "201 (0 left out)"),
+    ("--lines 50 --throat-radius 0 800", "0.3", "51 (0 left out)"),
   )
   with_tool(() => {
     usual = run_command("{by_default} --mach 2 {design}").stdout
     expect run_command("{by_default} --mach 2 --min-step {step} {design}")
-      == CommandResult { stdout: usual.replace(" K\n", " K\n  points             {count}\n") }
+      == CommandResult { stdout: with_count(usual, count) }
   })
 }
 
@@ -1014,6 +1072,7 @@ test "a least step goes with a coarse net, in another gas" with scenarios {
     WARNING: a wall from only 40 characteristics may leave the flow uneven.
     Use --lines 50 or more if you'll cut a smooth curve, or 200 if you'll cut straight.
 
+    {smooth_cut_warning}
     Flat nozzle for Mach 1.5, from 40 characteristics
       length             26.80 mm
       exit height        22.97 mm (0.001% from the exact area)
