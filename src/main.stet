@@ -102,6 +102,19 @@ fn run(options: Options) -> u8 {
     }
   }
 
+  // With less than the default lines or radius, a wall that has lost any point comes with a warning
+  // that even a smooth cut may not do.
+  claim if succeeds {
+    any Contour.new(_, _) returned designed {
+      any save_contour(_, saved) returned _ {
+        if saved.points != designed.points and is_below_defaults(options) {
+          io.printed() is some(out)
+            and out.contains("WARNING: with points left out, even a smooth cut may leave the flow")
+        }
+      }
+    }
+  }
+
   fluid = Gas { gamma: options.gamma, constant: options.gas_constant }
   radius = options.throat_radius else (2.0 * options.throat_height)
   shape = Nozzle(Design {
@@ -129,6 +142,11 @@ fn run(options: Options) -> u8 {
   save_contour(options.out.path(), wall)
   io.with_stdout(add => add(report.text(shape, wall, tunnel, runs, left_out)))
   if supply.lowest_usable(runs) is none { exit_supply_too_weak } else { 0 }
+}
+
+spec fn is_below_defaults(options: Options) -> Bool {
+  options.lines < 200
+    or (options.throat_radius is some(radius) and radius < 2.0 * options.throat_height)
 }
 
 // A Contour can only be made from a net that passed its checks, so no other net's is ever saved.

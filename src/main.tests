@@ -1163,3 +1163,53 @@ test "the file and its count agree with a model, up to the widest step that a re
     expect model_thinned(whole, too_wide).count(point => point.characteristic is not none) < 12
   })
 }
+
+table Fineness | lines: Int {
+  coarse       | 49
+  enough       | 50
+  just_short   | 199
+  usual        | 200
+  fine         | 230
+}
+
+// Each is a radius, in throat heights.
+table Roundness | heights: F64 {
+  sharp         | 0.0
+  tight         | 0.1
+  just_short    | 1.999999
+  usual         | 2.0
+  long          | 5.0
+}
+
+test "the report's warnings go by the file that's written, and by its lines and radius" (
+  fineness: Fineness,
+  roundness: Roundness?,
+  speed: Percent,
+  size: Percent,
+  share: Percent,
+) with scenarios {
+  height = 10.0.pow(F64(size) / 33.0 - 1.0)
+  radius = roundness.map(drawn => "--throat-radius {drawn.heights * height}") else ""
+  sizes = "--throat-height {height} {radius} --lines {fineness.lines}"
+  design = "{by_default} --mach {1.2 + F64(speed) * 0.03} {sizes} 800"
+  is_in_doubt = fineness.lines < 200 or (roundness is some(drawn) and drawn.heights < 2.0)
+  with_tool(() => {
+    usual = run_command(design)
+    whole = read_file("wall.csv")
+    widest = figure_after(run_command("{design} --min-step 1e30").stderr, "--min-step of")
+    result = run_command("{design} --min-step {widest * min(F64(share) / 80.0, 1.0).powi(3)}")
+    expect result.exit_code == usual.exit_code and result.exit_code is 0 | 1
+
+    warning = if read_file("wall.csv") != whole and is_in_doubt {
+      "{smooth_cut_warning}\n"
+    } else {
+      ""
+    }
+
+    expect warnings_in(result.stdout) == "{warnings_in(usual.stdout)}{warning}"
+    expect result.stdout.count("WARNING") == warnings_in(result.stdout).count("WARNING")
+    expect (warnings_in(usual.stdout) == "") == (fineness.lines >= 50)
+  })
+}
+
+fn warnings_in(report_text: Str) -> Str { report_text.cut_text("Flat nozzle for ").0 }
