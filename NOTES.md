@@ -1,17 +1,14 @@
 # Notes
 
 ## Open questions
-- **May `--min-step` leave out a point that has a number?** Its ticket would let one go, but then a
-  characteristic would end at no wall point, against SPEC.md and rule 2, which the ticket doesn't
-  lift. So such a step is rejected, and the message gives the largest that works. For Mach 2 with a
-  10 mm throat that's 0.093222 mm. Lifting rule 2 would put rule 1 at risk too: with a step of
-  0.28 mm, a straight cut of that nozzle would be 0.19 degree off.
+None.
 
 ## Rules that always hold
 1. The wall delivers even, parallel flow at the speed that I asked for: within 1% of the Mach number
    and 0.1 degree of the axis. That's promised for the default lines and radius, with a throat of
    1 mm or more: for a smooth cut in any gas, and for a straight cut only in air.
-2. Each characteristic sent toward the wall ends at exactly one wall point.
+2. Each characteristic sent toward the wall ends at exactly one wall point. So `--min-step` never
+   leaves out a numbered point, and a step that would is refused.
 3. The wall's points are listed in downstream order.
 4. I never get coordinates from a net whose lines of the same family cross.
 5. A pressure that leaves a shock inside the nozzle is marked unusable.
@@ -31,7 +28,8 @@
 - The nozzle is flat: two mirrored walls between parallel side plates.
 - A coarse net is accepted, for checking against a textbook. Under 50 lines it gets a warning, which
   advises 50 for a smooth cut and 200 for a straight one.
-- A throat under 1 mm is accepted with no warning, though rounding roughens its wall.
+- A throat under 1 mm gets no warning of its own, though rounding roughens its wall. Nor does a
+  straight cut of 50 to 199 lines, or in another gas.
 - A pressure is usable if it starts the nozzle and lasts at least the run time, compared before
   rounding. Without `--tank-pressure`, every pressure lasts.
 - A pressure that starts the nozzle but doesn't last is marked SHORT, and keeps its words about the
@@ -73,6 +71,9 @@
   enough, going by the written coordinates and by the step's first 15 digits or so.
 - With `--min-step`, the report counts the points that were written and left out, even if none were.
   The rest of it is worked out from the wall that's written.
+- If `--min-step` leaves out any point, and there are under 200 lines or the radius is under twice
+  the throat's height, the report opens with a warning that even a smooth cut may be uneven. Under
+  50 lines, the coarse net's warning comes first. A blank line follows each.
 - A design that's rejected without `--min-step` is rejected with it, for the same reason.
 - Sizes, pressures, the temperature, the gas constant, the compressor's flow and the run time are
   from 1e-30 to 1e30, so that the arithmetic can't overflow.

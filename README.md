@@ -109,7 +109,23 @@ The throat and every point with a number stay, since each characteristic has to 
 the wall. The rest are taken in downstream order, and each stays if it's at least the step from all
 that have stayed. If two that must stay are closer than the step, the design is rejected, and you're
 told the widest step that works. That's 0.093222 mm for this nozzle. A larger nozzle allows a wider
-one, and so do fewer `--lines`, but see "How many lines".
+one.
+
+Fewer `--lines` allow a wider step too, but at the cost of even flow. With fewer lines or a smaller
+radius than the default, a step can spoil even a smooth cut. These are for the nozzle above:
+
+| Options | Off the axis, cut smooth |
+|-|-|
+| `--lines 50 --throat-radius 1` | 0.02° |
+| `--lines 50 --throat-radius 1 --min-step 0.3` | 0.85° |
+| `--throat-radius 0.2 --min-step 0.05` | 0.32° |
+| `--lines 50 --min-step 0.3` | 0.15° |
+
+So if any point is left out, and there are under 200 lines or the radius is under twice the throat's
+height, the report opens with:
+
+    WARNING: with points left out, even a smooth cut may leave the flow uneven.
+    For a smooth cut, use at least the default --lines and --throat-radius, or drop --min-step.
 
 ## Even flow
 Even means within 1% of the Mach number and 0.1 degree of the axis. That's promised for the default
@@ -145,8 +161,10 @@ direction, for air and the default throat. The Mach number leaves out the tenth 
 | 3 | 20 | 0.1%, 0.04° | 1.6%, 0.76° |
 | 3 | 50 | under 0.1%, 0.01° | 0.4%, 0.25° |
 
-A sharp or a long throat can be worse. Use at least 50 lines for a smooth cut, and 200 for a
-straight one. Below 50, the report opens with a warning.
+A sharp or a long throat can be worse, and so can bands that are too narrow for the solver that gave
+these figures. With no point left out, use at least 50 lines for a smooth cut, and 200 for a
+straight one. Below 50, the report opens with a warning. With points left out, even a smooth cut
+needs the default 200, and at least the default radius.
 
 ## What the model leaves out
 - The flow is inviscid, and sonic right across the throat. Add your own contraction upstream, and

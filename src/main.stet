@@ -6,12 +6,14 @@ import ./gas { AboveOne, Gas, Positive }
 import ./net { Flaw }
 import ./nozzle { Design, LineCount, Nozzle, TooCoarse }
 import ./refusals
-import ./report
+import ./report { Thinning }
 import ./supply { Tunnel }
 import ./tank { Tank }
 
 type Radius = F64 where 0.0 <= it <= 1e30, "has to be from 0 to 1e30"
 type Pressures = List<Positive> where it.size > 0
+
+const default_lines: LineCount = 200
 
 // Shapes a flat supersonic nozzle, writes its cutting coordinates, and says which supply pressures
 // can run it. Pressures are absolute, not gauge. The gas is air unless you say otherwise.
@@ -26,7 +28,7 @@ data Options {
   temperature: Positive = 293.15,     // the supply's temperature
   gamma: AboveOne = 1.4,              // the gas's ratio of specific heats
   gas_constant: Positive = 287.05,    // its specific gas constant, in J/(kg K)
-  lines: LineCount = 200,             // how many characteristics to send toward the wall
+  lines: LineCount = default_lines,   // how many characteristics to send toward the wall
   min_step: Positive?,                // the least gap along x between points (none by default)
   tank_pressure: Positive?,           // the pressure in the tank when it's full
   tank_volume: Positive?,             // the tank's size (none by default)
@@ -108,15 +110,15 @@ fn run(options: Options) -> u8 {
     any Contour.new(_, _) returned designed {
       any save_contour(_, saved) returned _ {
         if saved.points != designed.points and is_below_defaults(options) {
-          io.printed() is some(out)
-            and out.contains("WARNING: with points left out, even a smooth cut may leave the flow")
+          io.printed() is some(out) and out.contains(report.smooth_cut_warning)
         }
       }
     }
   }
 
   fluid = Gas { gamma: options.gamma, constant: options.gas_constant }
-  radius = options.throat_radius else (2.0 * options.throat_height)
+  default_radius = 2.0 * options.throat_height
+  radius = options.throat_radius else default_radius
   shape = Nozzle(Design {
     gas: fluid,
     mach: options.mach,
@@ -126,7 +128,11 @@ fn run(options: Options) -> u8 {
 
   whole = Contour(shape, options.throat_height)
   wall = if options.min_step is some(step) { whole.thinned(step) } else { copy whole }
-  left_out = options.min_step.map(_ => whole.points.size - wall.points.size)
+  thinning = options.min_step.map(_ => Thinning {
+    left_out: whole.points.size - wall.points.size,
+    is_below_defaults: options.lines < default_lines or radius < default_radius,
+  })
+
   tunnel = Tunnel {
     gas: fluid,
     mach: options.mach,
@@ -140,7 +146,7 @@ fn run(options: Options) -> u8 {
   runs = options.pressures.map(pressure => tunnel.run(wall, pressure))
 
   save_contour(options.out.path(), wall)
-  io.with_stdout(add => add(report.text(shape, wall, tunnel, runs, left_out)))
+  io.with_stdout(add => add(report.text(shape, wall, tunnel, runs, thinning)))
   if supply.lowest_usable(runs) is none { exit_supply_too_weak } else { 0 }
 }
 

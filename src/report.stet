@@ -6,12 +6,26 @@ import ./nozzle { Nozzle }
 import ./supply { Regime, Run, Tunnel, is_started }
 import ./tank { Tank }
 
-// `left_out` counts the points that the wall lost to a least step, and is none if none was asked
-// for.
-pub fn text(shape: Nozzle, wall: Contour, tunnel: Tunnel, runs: [Run], left_out: Int?) -> Text {
-  warning = if shape.design.lines < enough_lines { "{coarse_warning(shape)}\n" } else { "" }
+// What a least step did to the wall.
+pub data Thinning {
+  left_out: Int,            // how many points it lost
+  is_below_defaults: Bool,  // it has fewer lines or a smaller radius than the default
+}
+
+// `thinning` is none if no least step was asked for.
+pub fn text(
+  shape: Nozzle,
+  wall: Contour,
+  tunnel: Tunnel,
+  runs: [Run],
+  thinning: Thinning?,
+) -> Text {
+  claim result.contains(thinning_warning(thinning))
+
+  coarse = if shape.design.lines < enough_lines { "{coarse_warning(shape)}\n" } else { "" }
+  figures = summary(shape, wall, tunnel, thinning?.left_out)
   rows = pressure_table(tunnel, runs) + advice(tunnel, runs)
-  "{warning}{summary(shape, wall, tunnel, left_out)}\n{rows}\n{verdict(wall, tunnel, runs)}\n"
+  "{coarse}{thinning_warning(thinning)}{figures}\n{rows}\n{verdict(wall, tunnel, runs)}\n"
 }
 
 // With fewer, a wall can have the right exit area and still leave waves (even_flow.tests).
@@ -23,6 +37,20 @@ fn coarse_warning(shape: Nozzle) -> Text {
     Use --lines {enough_lines} or more if you'll cut a smooth curve, or 200 if you'll cut straight.
 
     """
+}
+
+// Below the defaults, too few points may be left for a curve through them to follow the throat's
+// arc (even_flow.tests).
+pub const smooth_cut_warning = """
+  WARNING: with points left out, even a smooth cut may leave the flow uneven.
+  For a smooth cut, use at least the default --lines and --throat-radius, or drop --min-step.
+
+
+  """
+
+fn thinning_warning(thinning: Thinning?) -> Str {
+  loss = thinning else return ""
+  if loss.left_out > 0 and loss.is_below_defaults { smooth_cut_warning } else { "" }
 }
 
 fn summary(shape: Nozzle, wall: Contour, tunnel: Tunnel, left_out: Int?) -> Text {

@@ -40,6 +40,11 @@ pub fn Contour.thinned(self, min_step: Positive) -> Contour {
     every point in result.points { @points.has(point) }
   }
 
+  // So counting the points tells whether the wall has changed.
+  claim if succeeds {
+    result.points.size < @points.size or result.points == @points
+  }
+
   // The throat and the lip stay, and each characteristic is named just as often as before.
   claim if succeeds { result.points[0] == @points[0] and result.lip() == @lip() }
   claim if succeeds {
@@ -59,6 +64,7 @@ pub fn Contour.thinned(self, min_step: Positive) -> Contour {
     invariant points.size > 0 and points[0] == @points[0]
     invariant opens_downstream(points) and is_spaced(points, step)
     invariant every kept in points { @points.has(kept) }
+    invariant points.size < at or points == @points[..at]
     invariant points[points.size - 1].y <= @points[at - 1].y
     invariant points[points.size - 1].x <= @points[at - 1].x
     invariant if must_stay(@points, at - 1) { points[points.size - 1] == @points[at - 1] }
