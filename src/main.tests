@@ -986,8 +986,61 @@ test "any fewer lines or any less radius than the default puts a smooth cut in d
   })
 }
 
+const straight_cut_warning = """
+  WARNING: with points left out, a straight cut may leave the flow uneven.
+  Cut a smooth curve, or drop --min-step.
+
+  """
+
+test "with the default lines and radius, losing even one point puts a straight cut in doubt"
+    with scenarios {
+  (design, step, count) = each(
+    ("800", "0.093222", "203 (95 left out)"),
+    ("800", "0.045209", "222 (76 left out)"),
+    ("800", "0.04521", "220 (78 left out)"),
+    ("--throat-radius 20 800", "0.002127", "297 (1 left out)"),
+  )
+  with_tool(() => {
+    usual = run_command("{by_default} --mach 2 {design}").stdout
+    expect run_command("{by_default} --mach 2 --min-step {step} {design}")
+      == CommandResult { stdout: "{straight_cut_warning}\n{with_count(usual, count)}" }
+  })
+}
+
+test "more lines and a larger radius still get the warning, in any gas and with a No"
+    with scenarios {
+  expected = """
+    {straight_cut_warning}
+    Flat nozzle for Mach 3, from 300 characteristics
+      length             29.09 mm
+      exit height        12.00 mm (0.000% from the exact area)
+      steepest wall      18.33 degrees
+      exit temperature   73.26 K
+      points             309 (83 left out)
+
+    Supply pressures for a back pressure of 101.325 kPa, all absolute
+      throat chokes at   104.5 kPa
+      shock leaves above 294.8 kPa
+      open jet needs     1297 kPa
+      jet is matched at  3242 kPa
+
+    kPa  kg/s  verdict   flow
+    100     0  UNUSABLE  none, as it isn't above the back pressure
+
+    No, the supply can't run this nozzle, which needs more than 294.8 kPa.
+
+    """
+  helium = "--gamma 1.667 --gas-constant 2077"
+  design = "--mach 3 --throat-height 4 --width 25 --lines 300 --throat-radius 10 -o wall.csv"
+  with_tool(() => {
+    expect run_command("{design} {helium} --min-step 0.03 100")
+      == CommandResult { exit_code: 1, stdout: expected }
+  })
+}
+
 test "a least step leaves points out, and the report counts them" with scenarios {
   expected = """
+    {straight_cut_warning}
     Flat nozzle for Mach 2, from 200 characteristics
       length             29.49 mm
       exit height        16.87 mm (0.000% from the exact area)
@@ -1022,8 +1075,6 @@ test "a least step leaves points out, and the report counts them" with scenarios
 test "the points are counted even if none is left out, and the rest is as before" with scenarios {
   (design, step, count) = each(
     ("800", "0.002", "298 (0 left out)"),
-    ("800", "0.045209", "222 (76 left out)"),
-    ("800", "0.04521", "220 (78 left out)"),
     ("--throat-radius 0 500", "0.05", "201 (0 left out)"),
     ("--lines 50 --throat-radius 0 800", "0.3", "51 (0 left out)"),
   )
@@ -1036,6 +1087,7 @@ test "the points are counted even if none is left out, and the rest is as before
 
 test "a least step goes with a tank" with scenarios {
   expected = """
+    {straight_cut_warning}
     Flat nozzle for Mach 3, from 200 characteristics
       length             97.09 mm
       exit height        42.35 mm (0.001% from the exact area)
