@@ -104,13 +104,15 @@ fn run(options: Options) -> u8 {
     }
   }
 
-  // With less than the default lines or radius, a wall that has lost any point comes with a warning
-  // that even a smooth cut may not do.
+  // A wall that has lost any point never comes without a warning. With less than the default lines
+  // or radius, the warning is that even a smooth cut may not do.
   claim if succeeds {
     any Contour.new(_, _) returned designed {
       any save_contour(_, saved) returned _ {
-        if saved.points != designed.points and is_below_defaults(options) {
-          io.printed() is some(out) and out.contains(report.smooth_cut_warning)
+        if saved.points != designed.points {
+          io.printed() is some(out)
+            and (out.contains(report.smooth_cut_warning)
+              or (out.contains(report.straight_cut_warning) and not is_below_defaults(options)))
         }
       }
     }

@@ -1252,12 +1252,8 @@ test "the report's warnings go by the file that's written, and by its lines and 
     result = run_command("{design} --min-step {widest * min(F64(share) / 80.0, 1.0).powi(3)}")
     expect result.exit_code == usual.exit_code and result.exit_code is 0 | 1
 
-    warning = if read_file("wall.csv") != whole and is_in_doubt {
-      "{smooth_cut_warning}\n"
-    } else {
-      ""
-    }
-
+    due = if is_in_doubt { smooth_cut_warning } else { straight_cut_warning }
+    warning = if read_file("wall.csv") == whole { "" } else { "{due}\n" }
     expect warnings_in(result.stdout) == "{warnings_in(usual.stdout)}{warning}"
     expect result.stdout.count("WARNING") == warnings_in(result.stdout).count("WARNING")
     expect (warnings_in(usual.stdout) == "") == (fineness.lines >= 50)

@@ -48,6 +48,14 @@ pub const smooth_cut_warning = """
 
   """
 
+// Otherwise a curve still does, but the corners between straight pieces may be too sharp.
+pub const straight_cut_warning = """
+  WARNING: with points left out, a straight cut may leave the flow uneven.
+  Cut a smooth curve, or drop --min-step.
+
+
+  """
+
 fn thinning_warning(thinning: Thinning?) -> Str {
   loss = thinning else return ""
   if loss.left_out > 0 and loss.is_below_defaults { smooth_cut_warning } else { "" }
