@@ -6,7 +6,8 @@ None.
 ## Rules that always hold
 1. The wall delivers even, parallel flow at the speed that I asked for: within 1% of the Mach number
    and 0.1 degree of the axis. That's promised for the default lines and radius, with a throat of
-   1 mm or more: for a smooth cut in any gas, and for a straight cut only in air.
+   1 mm or more: for a smooth cut in any gas and at any accepted `--min-step`, and for a straight
+   cut only in air and with no point left out.
 2. Each characteristic sent toward the wall ends at exactly one wall point. So `--min-step` never
    leaves out a numbered point, and a step that would is refused.
 3. The wall's points are listed in downstream order.
@@ -23,6 +24,8 @@ None.
     is usable. "Over 1e30 liters" and "under 1e-30 mm" aren't figures to take, and aren't covered.
 12. In a file that's written with `--min-step`, no two points are closer along x than the step.
 13. Every point in that file is in the one that I'd get without the option, unchanged.
+14. I never get a wall with points left out and no warning.
+15. That warning offers a smooth cut as enough only with at least the default lines and radius.
 
 ## Other rules
 - The nozzle is flat: two mirrored walls between parallel side plates.
@@ -71,9 +74,8 @@ None.
   enough, going by the written coordinates and by the step's first 15 digits or so.
 - With `--min-step`, the report counts the points that were written and left out, even if none were.
   The rest of it is worked out from the wall that's written.
-- If `--min-step` leaves out any point, and there are under 200 lines or the radius is under twice
-  the throat's height, the report opens with a warning that even a smooth cut may be uneven. Under
-  50 lines, the coarse net's warning comes first. A blank line follows each.
+- A point is "left out" if it's in the file that I'd get without `--min-step`, and not in this one.
+  The warning of that is in the report alone, so it's lost if the report can't be printed.
 - A design that's rejected without `--min-step` is rejected with it, for the same reason.
 - Sizes, pressures, the temperature, the gas constant, the compressor's flow and the run time are
   from 1e-30 to 1e30, so that the arithmetic can't overflow.

@@ -101,6 +101,9 @@ added, until no two are closer along x than the step, as they're written. A gap 
 is enough. The report counts them, and the rest of it is for the wall that's written.
 
     $ tmp/main --mach 2 --throat-height 10 --width 25 --min-step 0.05 --out wall.csv 800
+    WARNING: with points left out, a straight cut may leave the flow uneven.
+    Cut a smooth curve, or drop --min-step.
+
     ...
       exit temperature   162.9 K
       points             213 (85 left out)
@@ -110,6 +113,10 @@ the wall. The rest are taken in downstream order, and each stays if it's at leas
 that have stayed. If two that must stay are closer than the step, the design is rejected, and you're
 told the widest step that works. That's 0.093222 mm for this nozzle. A larger nozzle allows a wider
 one.
+
+If any point is left out, the report opens with a warning, since a straight cut is no longer
+promised to give even flow. This nozzle, cut straight, leaves narrow bands 0.11 degree off the axis
+with a step of 0.05, and 0.14 degree off with a step of 0.093222.
 
 Fewer `--lines` allow a wider step too, but at the cost of even flow. With fewer lines or a smaller
 radius than the default, a step can spoil even a smooth cut. These are for the nozzle above:
@@ -122,15 +129,19 @@ radius than the default, a step can spoil even a smooth cut. These are for the n
 | `--lines 50 --min-step 0.3` | 0.15° |
 
 So if any point is left out, and there are under 200 lines or the radius is under twice the throat's
-height, the report opens with:
+height, the warning is this one instead:
 
     WARNING: with points left out, even a smooth cut may leave the flow uneven.
     For a smooth cut, use at least the default --lines and --throat-radius, or drop --min-step.
 
+Under 50 lines, the warning of a coarse net comes first.
+
 ## Even flow
 Even means within 1% of the Mach number and 0.1 degree of the axis. That's promised for the default
 lines and radius, with a throat of 1 mm or more: for a smooth cut, and for a straight cut only in
-air.
+air and only of a wall with no point left out.
+- Even a whole wall, cut straight, has no margin from Mach 2.2 to 4. Narrow bands there are right at
+  the limit, and read 0.09 to 0.12 degree, depending on the solver.
 - In any other gas, cut a smooth curve. A straight cut is 0.14 degree off at Mach 5 with a gamma of
   1.1.
 - The speeds that were tested with the default lines and radius are below. No others were.
@@ -143,8 +154,9 @@ air.
   | Gamma 1.1 | 5 | not promised |
 
   With other lines or radii, the tests go up to Mach 8, as the last section says.
-- The promise covers any `--min-step` that's accepted. That's tested only at the widest step, in air
-  at Mach 1.05, 2, 3 and 6, cut both ways. The other figures for the flow are without the option.
+- For a smooth cut, the promise covers any `--min-step` that's accepted. That's tested only at the
+  widest step, in air at Mach 1.05, 2, 3 and 6. Figures for the flow are without the option, unless
+  they name it.
 - A smaller throat is accepted, but rounding to 0.000001 mm roughens its wall, most of all near
   Mach 1. A 0.05 mm throat at Mach 1.05 is over 1% off, with no warning.
 
@@ -199,6 +211,9 @@ points, rows, figures and verdict into the file and the report.
   others stay, and the count in the report, are only tested.
 - A step is refused exactly when two points that must stay are closer than it. The step that's
   advised in its place is only tested.
+- If the saved wall has lost any point, the report that's printed has a warning of it. With under
+  200 lines, or a radius under twice the throat's height, that's the one about a smooth cut. The
+  warnings' words and their order are only tested, and so is that there's none but the one that's due.
 
 *The pressures*
 - Every pressure that you give is worked out, in order, for the wall that was saved.
@@ -237,13 +252,17 @@ cautious than it has to be is only tested.
     corner.
   - With the default lines and radius and a 1 mm throat: five designs from Mach 1.05 to 6, cut both
     ways, and one with a gamma of 1.1, cut smooth. All are within 1% and 0.1 degree.
-  - The same for four designs in air, cut both ways, at the widest `--min-step` that's accepted.
+  - The same for four designs in air, cut smooth, at the widest `--min-step` that's accepted. They
+    pass cut straight too, but only because this solver blurs narrow bands.
   - Cut smooth: eight contours of 50 lines from Mach 1.1 to 5, and three whose throat's radius is
     0.2 mm or less, within 0.1 degree and 0.2%. That Mach number, like those under "How many
     lines", leaves out the tenth of the exit by the wall, where the solver's own losses gather.
   - With the lines that the warning advises for each kind of cut: air at Mach 1.5, 3 and 5, within
     1% and 0.1 degree.
   - Nothing is marched below Mach 1.05 or above Mach 8, or above Mach 3 behind a sharp corner.
+- The narrow bands, by a second solver that follows each wave, with no grid. It reads up to 0.05
+  degree more than the figures under "Keeping the points apart", which came from other solvers. It
+  gives 0.10 to 0.115 degree for a whole wall, cut straight, at Mach 2.2, 3 and 4.
 - That a smooth cut never turns outward by 0.1 degree past the arc, for drawn designs of 50 to 75
   lines, with throats from 1 to 100 mm, radii from 0.001 to 100 mm and no `--min-step`.
 - The gas relations, against published tables, and the shock's position, against a model built on

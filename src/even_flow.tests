@@ -226,7 +226,8 @@ test "the default lines and radius give even flow from a 1 mm throat, by either 
   expect worst.speed < 0.01 and worst.degrees < 0.1
 }
 
-test "the widest step that's accepted still gives even flow, by either kind of cut" {
+// The march is blind to the narrow bands that a straight cut of such a wall does leave.
+test "the widest step that's accepted leaves no wide band uneven, by either kind of cut" {
   set_time_limit(120s)
 
   mach = each(1.05, 2.0, 3.0, 6.0)
@@ -387,6 +388,15 @@ test "a step can leave the flow as uneven as README.md says, where the whole wal
 
   expect degrees <= worst[0].degrees < degrees + 0.05
   expect worst[1].speed < 0.01 and worst[1].degrees < if is_smooth { 0.04 } else { 0.1 }
+}
+
+test "even a whole wall, cut straight, has no margin from Mach 2.2 to 4" {
+  set_time_limit(120s)
+
+  mach = each(2.2, 3.0, 4.0)
+  wall = straight_cut(Design { gas: gas.air, mach, throat_radius: 4.0, lines: 200 })
+  worst = worst_bands(wall, mach, 1.4)
+  expect worst.speed < 0.01 and worst.degrees.is_near(0.1, 0.015)
 }
 
 test "following the waves agrees with the march, where the bands are wide" {

@@ -58,7 +58,8 @@ pub const straight_cut_warning = """
 
 fn thinning_warning(thinning: Thinning?) -> Str {
   loss = thinning else return ""
-  if loss.left_out > 0 and loss.is_below_defaults { smooth_cut_warning } else { "" }
+  if loss.left_out == 0 { return "" }
+  if loss.is_below_defaults { smooth_cut_warning } else { straight_cut_warning }
 }
 
 fn summary(shape: Nozzle, wall: Contour, tunnel: Tunnel, left_out: Int?) -> Text {
