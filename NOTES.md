@@ -1,7 +1,14 @@
 # Notes
 
 ## Open questions
-None.
+Rule 1 seems to fail for a smooth cut in two corners. Neither can be mended while the file, the
+refusals and the choice of warning stay as the owner asked.
+- **Should the promise stop at a gamma of 1.67, the most that a real gas has?** With `--gamma 3
+  --mach 9.582`, a 10 mm throat and the widest step, a narrow band is 1.8% off in speed by the
+  tests' wave solver, against 0.25% without the step. The warning still offers a smooth cut.
+- **Should it need more than a 1 mm throat just above Mach 1?** At Mach 1.0148, rounding to
+  0.000001 mm leaves a band 1% to 1.4% off, with no point left out. A 3 mm throat gives 0.5%. The
+  solvers are least sure so near the speed of sound.
 
 ## Rules that always hold
 1. The wall delivers even, parallel flow at the speed that I asked for: within 1% of the Mach number

@@ -154,9 +154,12 @@ air and only of a wall with no point left out.
   | Gamma 1.1 | 5 | not promised |
 
   With other lines or radii, the tests go up to Mach 8, as the last section says.
-- For a smooth cut, the promise covers any `--min-step` that's accepted. That's tested only at the
-  widest step, in air at Mach 1.05, 2, 3 and 6. Figures for the flow are without the option, unless
-  they name it.
+- For a smooth cut, the promise covers any `--min-step` that's accepted. That's tested at the widest
+  step, in air at Mach 1.05, 2, 3 and 6, and with the gammas of 1.67 and 1.2 above. Figures for the
+  flow are without the option, unless they name it.
+- Two exceptions are known for a smooth cut, and NOTES.md has them as open questions. One is a gamma
+  far above any real gas's, at a high speed and with a step. The other is a 1 mm throat at about
+  Mach 1.015.
 - A smaller throat is accepted, but rounding to 0.000001 mm roughens its wall, most of all near
   Mach 1. A 0.05 mm throat at Mach 1.05 is over 1% off, with no warning.
 
@@ -260,9 +263,12 @@ cautious than it has to be is only tested.
   - With the lines that the warning advises for each kind of cut: air at Mach 1.5, 3 and 5, within
     1% and 0.1 degree.
   - Nothing is marched below Mach 1.05 or above Mach 8, or above Mach 3 behind a sharp corner.
-- The narrow bands, by a second solver that follows each wave, with no grid. It reads up to 0.05
-  degree more than the figures under "Keeping the points apart", which came from other solvers. It
-  gives 0.10 to 0.115 degree for a whole wall, cut straight, at Mach 2.2, 3 and 4.
+- The narrow bands, by a second solver that follows each wave, with no grid.
+  - Eight thinned walls with at least the default lines and radius, cut smooth, are within 1% and
+    0.1 degree.
+  - It reads up to 0.05 degree more than the figures under "Keeping the points apart", which came
+    from other solvers.
+  - A whole wall, cut straight, is within 0.015 degree of the limit at Mach 2.2, 3 and 4.
 - That a smooth cut never turns outward by 0.1 degree past the arc, for drawn designs of 50 to 75
   lines, with throats from 1 to 100 mm, radii from 0.001 to 100 mm and no `--min-step`.
 - The gas relations, against published tables, and the shock's position, against a model built on

@@ -226,14 +226,18 @@ test "the default lines and radius give even flow from a 1 mm throat, by either 
   expect worst.speed < 0.01 and worst.degrees < 0.1
 }
 
+// The step is this share of the widest that's accepted.
+fn thinned_by_share(whole: Contour, share: F64) -> Contour {
+  whole.thinned(1e30) catch e { whole.thinned(share * as_float(e.widest)) }
+}
+
 // The march is blind to the narrow bands that a straight cut of such a wall does leave.
 test "the widest step that's accepted leaves no wide band uneven, by either kind of cut" {
   set_time_limit(120s)
 
   mach = each(1.05, 2.0, 3.0, 6.0)
   whole = Contour(Nozzle(Design { gas: gas.air, mach, throat_radius: 4.0, lines: 200 }), 1.0)
-  thinned = whole.thinned(1e30) catch e { whole.thinned(as_float(e.widest)) }
-  points = corners(thinned)
+  points = corners(thinned_by_share(whole, 1.0))
   worst = unevenness(each(spline_through(points), points), mach, 1.4)
   expect worst.speed < 0.01 and worst.degrees < 0.1
 }
@@ -383,11 +387,32 @@ test "a step can leave the flow as uneven as README.md says, where the whole wal
   )
   whole = Contour(Nozzle(Design { gas: gas.air, mach: 2.0, throat_radius, lines }), 10.0)
   worst = [whole.thinned(min_step), whole].map(wall => {
-    worst_bands(if is_smooth { spline_through(corners(wall)) } else { corners(wall) }, 2.0, 1.4)
+    if not is_smooth { return worst_bands(corners(wall), 2.0, 1.4) }
+    worst_bands(spline_through(corners(wall)), 2.0, 1.4, waves_across: 300)
   })
 
   expect degrees <= worst[0].degrees < degrees + 0.05
   expect worst[1].speed < 0.01 and worst[1].degrees < if is_smooth { 0.04 } else { 0.1 }
+}
+
+test "where the warning offers a smooth cut, not even a narrow band of it is uneven" {
+  set_time_limit(120s)
+
+  (mach, gamma, throat_height, throat_radius, lines, share) = each(
+    (1.2, 1.67, 1.0, 4.0, 200, 1.0),
+    (2.0, 1.4, 10.0, 4.0, 200, 1.0),
+    (3.0, 1.4, 10.0, 4.0, 200, 1.0),
+    (3.0, 1.4, 10.0, 4.0, 200, 0.5),
+    (4.0, 1.2, 1.0, 4.0, 200, 1.0),
+    (6.0, 1.4, 1.0, 4.0, 200, 1.0),
+    (3.0, 1.667, 4.0, 5.0, 300, 1.0),
+    (2.0, 1.4, 10.0, 40.0, 200, 1.0),
+  )
+  design = Design { gas: Gas { ..gas.air, gamma }, mach, throat_radius, lines }
+  whole = Contour(Nozzle(design), throat_height)
+  wall = thinned_by_share(whole, share)
+  worst = worst_bands(spline_through(corners(wall)), mach, gamma, waves_across: 300)
+  expect wall.points.size < whole.points.size and worst.speed < 0.01 and worst.degrees < 0.1
 }
 
 test "even a whole wall, cut straight, has no margin from Mach 2.2 to 4" {

@@ -10,9 +10,6 @@ import ./geometry { Line }
 // `turn` is the Prandtl-Meyer angle plus the flow's direction, which a falling wave carries along.
 data Wave { y: F64, turn: F64 }
 
-// The wall sends at least this many waves while one of them crosses to the axis.
-const waves_across = 1200
-
 // Waves only run downstream in supersonic flow, so it's held just above the speed of sound.
 const least_turn = 1e-5
 
@@ -104,7 +101,9 @@ fn reflect(edit waves: List<Wave>, height: F64, slope: F64) {
 // The worst errors across the exit. `speed` is a share of the target Mach number.
 pub data Bands { speed: F64 = 0.0, degrees: F64 = 0.0 }
 
-pub fn worst_bands(wall: Line, mach: F64, gamma: F64) -> Bands {
+// The wall sends at least `waves_across` waves while one of them crosses to the axis. The corners
+// of a straight cut read too high with fewer than the default, but a smooth cut needs only 300.
+pub fn worst_bands(wall: Line, mach: F64, gamma: F64, waves_across: Int = 1200) -> Bands {
   gas = MachAngles(gamma)
   var waves: List<Wave> = [
     Wave { y: -wall[0].y, turn: least_turn },
