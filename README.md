@@ -81,7 +81,11 @@ if the compressor gives at least its mass flow. Otherwise its seconds are:
     liters × (tank kPa − supply kPa)
     ÷ (gamma × gas constant × supply temperature × (its kg/s − compressor's kg/s))
 
-This allows for the tank's cooling, errs on the short side, and leaves out losses in the pipes.
+This allows for the tank's cooling, and leaves out losses in the pipes. The full tank and the
+compressor's gas are both taken to be at `--temperature`, and if they are, it errs on the short
+side. Cooler gas coming in can make the time too long, and can empty a tank that's called `steady`.
+With `--temperature 400 --tank-pressure 1000 --tank-volume 270 --compressor 4500`, the nozzle above
+is given 125.2 seconds at 200 kPa. If the air comes in at 293.15 K, an insulated tank lasts about 62.
 
 ## The coordinates
     x_mm,y_mm,characteristic
@@ -284,7 +288,8 @@ cautious than it has to be is only tested.
 - The seconds, the marks, "supply lasts below", the advice, the verdict and the exit code, against a
   model of the tank, for drawn gases, tanks and lists of pressures. The advice is also taken, by
   running the command again, for tanks, widths and run times from 1e-29 to 1e29.
-- That the seconds are no more than an insulated tank with no compressor would give.
+- That the seconds are no more than an insulated tank would give, with no compressor or with one
+  whose gas is at `--temperature`.
 - That a net whose lines lean upstream is accepted with the larger radius and the extra lines that
   its refusal suggests, for drawn designs from Mach 6 to 6.8 with a gamma from 1.05 to 1.1.
 - That ordinary designs are accepted, the scaling to millimeters, the mass flow, the text of the

@@ -772,6 +772,23 @@ test "the tank and the compressor hold the chosen gas" with scenarios {
   })
 }
 
+test "a hot tank's seconds take the compressor's gas to be as hot" with scenarios {
+  expected = """
+    {mach_two_summary.replace("162.9 K", "222.2 K")}  supply lasts below 383.6 kPa
+
+    kPa    kg/s  seconds  verdict  flow
+    200  0.1010    125.2  usable   strong shocks at the lip; an open jet may separate
+
+    Yes, the supply can run this nozzle for 10 s. Its lowest usable pressure is 200 kPa.
+    An open jet may separate at every usable pressure, and needs more than 317.2 kPa.
+
+    """
+  source = "--temperature 400 --tank-pressure 1000 --tank-volume 270 --compressor 4500"
+  with_tool(() => {
+    expect run_command("{by_default} --mach 2 {source} 200") == CommandResult { stdout: expected }
+  })
+}
+
 test "a size that its option would refuse isn't advised" with scenarios {
   with_tool(() => {
     source = "--tank-pressure 1000 --tank-volume 1e-5 --run-time 1e29"

@@ -55,3 +55,45 @@ test "the time errs on the short side of emptying an insulated tank" (
   time = seconds(bench, Draw { ..air(F64(share) * 10.0, 0.2), gas: fluid })
   expect spent / 0.2 / fluid.gamma <= time <= spent / 0.2
 }
+
+// Follows the mass and the energy in an insulated tank that starts at the draw's temperature. The
+// nozzle is choked, so it takes more as the gas cools.
+fn insulated_seconds(source: Tank, draw: Draw, inflow_temperature: F64) -> F64 {
+  inflow = source.compressor / 60.0 * 101.325 / (draw.gas.constant * 293.15)
+  var kpa: F64 = source.pressure, time = 0.0
+  var mass = kpa * source.volume / (draw.gas.constant * draw.temperature)
+  while kpa > draw.pressure and time < 1e5 {
+    temperature = kpa * source.volume / (draw.gas.constant * mass)
+    outflow = draw.mass_flow * (draw.temperature / temperature).sqrt()
+    tick = 1e-4 * mass / outflow
+    heat = inflow * inflow_temperature - outflow * temperature
+    kpa += draw.gas.gamma * draw.gas.constant * heat * tick / source.volume
+    mass += (inflow - outflow) * tick
+    time += tick
+  }
+
+  time
+}
+
+test "the time errs on the short side if the compressor's gas is as warm as the supply" (
+  share: Percent,
+  stiffness: Percent,
+  heat: Percent,
+  refill: Percent,
+) {
+  fluid = Gas { ..gas.air, gamma: 1.0 + F64(stiffness) * 0.007 }
+  draw = Draw { ..air(F64(share) * 10.0, 0.2), gas: fluid, temperature: 200.0 + F64(heat) * 4.0 }
+  source = Tank { ..bench, compressor: F64(refill) * 100.0 }
+  expect seconds(source, draw) <= insulated_seconds(source, draw, draw.temperature)
+}
+
+test "cooler gas from the compressor makes the time as much too long as README.md says" {
+  source = Tank { ..bench, compressor: 4500.0 }
+  draw = Draw { ..air(200.0, 0.10103), temperature: 400.0 }
+  expect seconds(source, draw).is_near(125.2, 0.3)
+  expect insulated_seconds(source, draw, 293.15).is_near(62.0, 1.0)
+
+  // It can empty a tank that's called steady, too, here in under two minutes.
+  steady = Tank { ..source, compressor: 5100.0 }
+  expect steady.endurance(draw) is :steady and insulated_seconds(steady, draw, 293.15) < 120.0
+}
