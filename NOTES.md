@@ -14,7 +14,7 @@ refusals and the choice of warning stay as the owner asked.
 1. The wall delivers even, parallel flow at the speed that I asked for: within 1% of the Mach number
    and 0.1 degree of the axis. That's promised for the default lines and radius, with a throat of
    1 mm or more: for a smooth cut in any gas and at any accepted `--min-step`, and for a straight
-   cut only in air and with no point left out.
+   cut only in air and with no point left out. A smooth cut leaves the lip parallel to the axis.
 2. Each characteristic sent toward the wall ends at exactly one wall point. So `--min-step` never
    leaves out a numbered point, and a step that would is refused.
 3. The wall's points are listed in downstream order.

@@ -99,6 +99,10 @@ one. The last column names the characteristic that ends at that point, and is em
 that only trace the throat's arc and the stretch just after it. Cut a smooth curve through the
 points, and add your own tool offset.
 
+A smooth cut has to leave the lip parallel to the axis, so set that as your spline's end condition.
+For the nozzle above with `--lines 50`, a natural spline leaves the flow 0.12 degree off by the
+wall, and one that ends parallel to the axis gives 0.02.
+
 ### Keeping the points apart
 If your mill stutters on short moves, give `--min-step`. Points are left out, and never moved or
 added, until no two are closer along x than the step, as they're written. A gap of exactly the step
@@ -143,7 +147,8 @@ Under 50 lines, the warning of a coarse net comes first.
 ## Even flow
 Even means within 1% of the Mach number and 0.1 degree of the axis. That's promised for the default
 lines and radius, with a throat of 1 mm or more: for a smooth cut, and for a straight cut only in
-air and only of a wall with no point left out.
+air and only of a wall with no point left out. A smooth cut, here and in the warnings, means one
+that leaves the lip parallel to the axis.
 - Even a whole wall, cut straight, has no margin from Mach 2.2 to 4. Narrow bands there are right at
   the limit, and read 0.09 to 0.12 degree, depending on the solver.
 - In any other gas, cut a smooth curve. A straight cut is 0.14 degree off at Mach 5 with a gamma of
@@ -273,6 +278,7 @@ cautious than it has to be is only tested.
   - It reads up to 0.05 degree more than the figures under "Keeping the points apart", which came
     from other solvers.
   - A whole wall, cut straight, is within 0.015 degree of the limit at Mach 2.2, 3 and 4.
+  - It gives both of the figures for a spline's end, under "The coordinates".
 - That a smooth cut never turns outward by 0.1 degree past the arc, for drawn designs of 50 to 75
   lines, with throats from 1 to 100 mm, radii from 0.001 to 100 mm and no `--min-step`.
 - The gas relations, against published tables, and the shock's position, against a model built on

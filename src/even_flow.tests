@@ -125,15 +125,48 @@ fn smooth_cut(design: Design, throat_height: gas.Positive = 10.0) -> Line {
 }
 
 fn spline_through(points: Line) -> Line {
-  runs = List.filled_by(points.size - 1, at => points[at + 1].x - points[at].x)
-  chords = List.filled_by(runs.size, at => (points[at + 1].y - points[at].y) / runs[at])
+  (runs, chords) = runs_and_chords(points)
   var slopes = List.filled(points.size, 0.0)
   for at in 1..runs.size {
     slopes[at] = (chords[at - 1] * runs[at] + chords[at] * runs[at - 1]) / (runs[at - 1] + runs[at])
   }
 
   slopes[0] = 2.0 * chords[0] - slopes[1]
+  curve_through(points, slopes)
+}
 
+// The spline whose curvature never jumps. It has none at the throat, and none at the lip unless
+// it's made to end level. Each sweep at least halves the error in the slopes.
+fn natural_spline_through(points: Line, ends_level: Bool) -> Line {
+  (runs, chords) = runs_and_chords(points)
+  lip = runs.size
+  var slopes = List.filled(points.size, 0.0)
+  for _ in 0..60 {
+    slopes[0] = (3.0 * chords[0] - slopes[1]) / 2.0
+    for at in 1..lip {
+      from_before = (3.0 * chords[at - 1] - slopes[at - 1]) * runs[at]
+      from_after = (3.0 * chords[at] - slopes[at + 1]) * runs[at - 1]
+      slopes[at] = (from_before + from_after) / (2.0 * (runs[at - 1] + runs[at]))
+    }
+
+    if not ends_level {
+      slopes[lip] = (3.0 * chords[lip - 1] - slopes[lip - 1]) / 2.0
+    }
+  }
+
+  curve_through(points, slopes)
+}
+
+// The length along x and the slope of the straight piece from each point to the next.
+fn runs_and_chords(points: Line) -> (List<F64>, List<F64>) {
+  runs = List.filled_by(points.size - 1, at => points[at + 1].x - points[at].x)
+  chords = List.filled_by(runs.size, at => (points[at + 1].y - points[at].y) / runs[at])
+  (runs, chords)
+}
+
+// Cubic pieces, which have these slopes at the points.
+fn curve_through(points: Line, slopes: [F64]) -> Line {
+  (runs, chords) = runs_and_chords(points)
   var wall: Line = [points[0]]
   for at, chord in chords {
     for piece in 1..=20 {
@@ -422,6 +455,15 @@ test "even a whole wall, cut straight, has no margin from Mach 2.2 to 4" {
   wall = straight_cut(Design { gas: gas.air, mach, throat_radius: 4.0, lines: 200 })
   worst = worst_bands(wall, mach, 1.4)
   expect worst.speed < 0.01 and worst.degrees.is_near(0.1, 0.015)
+}
+
+test "a natural spline is as far off as README.md says, unless it leaves the lip level" {
+  set_time_limit(120s)
+
+  (ends_level, degrees) = each((false, 0.12), (true, 0.02))
+  points = straight_cut(Design { gas: gas.air, mach: 2.0, throat_radius: 4.0, lines: 50 })
+  worst = worst_bands(natural_spline_through(points, ends_level), 2.0, 1.4, waves_across: 300)
+  expect worst.degrees.is_near(degrees, 0.006)
 }
 
 test "following the waves agrees with the march, where the bands are wide" {
