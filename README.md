@@ -46,7 +46,8 @@ needs". A pressure between the two starts the nozzle, but is marked "may separat
 
 It exits with 0 if a pressure is usable, 1 if none is, 2 for a bad command line, 3 if the design is
 rejected, and 4 if the output can't be written. A closed pipe gives 141. The coordinates are saved
-before the report is printed, so they're there even if the report is lost.
+before the report is printed, so they're there even if the report is lost. Its warnings are lost with
+it, so don't cut from a run that ended with 4 or 141.
 
 ## How long a tank lasts
 With `--tank-pressure`, a pressure is usable only if it starts the nozzle and lasts the run time.
@@ -85,7 +86,8 @@ This allows for the tank's cooling, and leaves out losses in the pipes. The full
 compressor's gas are both taken to be at `--temperature`, and if they are, it errs on the short
 side. Cooler gas coming in can make the time too long, and can empty a tank that's called `steady`.
 With `--temperature 400 --tank-pressure 1000 --tank-volume 270 --compressor 4500`, the nozzle above
-is given 125.2 seconds at 200 kPa. If the air comes in at 293.15 K, an insulated tank lasts about 62.
+is given 125.2 seconds at 200 kPa. If the air comes in at 293.15 K, an insulated tank lasts about
+62 seconds.
 
 ## The coordinates
     x_mm,y_mm,characteristic
@@ -122,9 +124,9 @@ that have stayed. If two that must stay are closer than the step, the design is 
 told the widest step that works. That's 0.093222 mm for this nozzle. A larger nozzle allows a wider
 one.
 
-If any point is left out, the report opens with a warning, since a straight cut is no longer
-promised to give even flow. This nozzle, cut straight, leaves narrow bands 0.11 degree off the axis
-with a step of 0.05, and 0.14 degree off with a step of 0.093222.
+If any point is left out, the report opens with a warning, since a straight cut of such a wall
+isn't promised to give even flow. This nozzle, cut straight, leaves narrow bands 0.11 degree off the
+axis with a step of 0.05, and 0.14 degree off with a step of 0.093222.
 
 Fewer `--lines` allow a wider step too, but at the cost of even flow. With fewer lines or a smaller
 radius than the default, a step can spoil even a smooth cut. These are for the nozzle above:
@@ -153,11 +155,12 @@ that leaves the lip parallel to the axis.
   the limit, and read 0.09 to 0.12 degree, depending on the solver.
 - In any other gas, cut a smooth curve. A straight cut is 0.14 degree off at Mach 5 with a gamma of
   1.1.
-- The speeds that were tested with the default lines and radius are below. No others were.
+- The speeds that were tested with the default lines and radius, and no step, are below. No others
+  were.
 
   | Gas | Cut smooth, at Mach | Cut straight, at Mach |
   |-|-|-|
-  | Air | 1.05, 2 and 6 | 1.05, 1.5, 2, 2.4, 3, 4, 5 and 6 |
+  | Air | 1.05, 2 and 6 | 1.05, 1.5, 2, 2.2, 2.4, 3, 4, 5 and 6 |
   | Gamma 1.67 | 1.2 | not promised |
   | Gamma 1.2 | 4 | not promised |
   | Gamma 1.1 | 5 | not promised |
@@ -225,7 +228,8 @@ points, rows, figures and verdict into the file and the report.
   advised in its place is only tested.
 - If the saved wall has lost any point, the report that's printed has a warning of it. With under
   200 lines, or a radius under twice the throat's height, that's the one about a smooth cut. The
-  warnings' words and their order are only tested, and so is that there's none but the one that's due.
+  warnings' words and their order are only tested, and so is that there's none but the one that's
+  due.
 
 *The pressures*
 - Every pressure that you give is worked out, in order, for the wall that was saved.

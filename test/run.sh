@@ -44,6 +44,7 @@ awk -F, '
 ' thinned.csv
 test "$(grep -cvxFf fine.csv thinned.csv)" -eq 0
 expect_text out " $(($(wc -l < thinned.csv) - 1)) ($(grep -cvxFf thinned.csv fine.csv) left out)"
+head -n 1 out | grep -qx 'WARNING: with points left out, a straight cut may leave the flow uneven.'
 
 # A long list on the largest net. Each SHORT row gets its line of advice.
 expect_exit 0 "$PROGRAM" --mach 2 --lines 1000 --throat-height 10 --width 25 --out wall.csv \
