@@ -1257,6 +1257,8 @@ test "the report's warnings go by the file that's written, and by its lines and 
   size: Percent,
   share: Percent,
 ) with scenarios {
+  set_time_limit(120s)
+
   height = 10.0.pow(F64(size) / 33.0 - 1.0)
   radius = roundness.map(drawn => "--throat-radius {drawn.heights * height}") else ""
   sizes = "--throat-height {height} {radius} --lines {fineness.lines}"

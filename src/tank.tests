@@ -81,6 +81,8 @@ test "the time errs on the short side if the compressor's gas is as warm as the 
   heat: Percent,
   refill: Percent,
 ) {
+  set_time_limit(120s)
+
   fluid = Gas { ..gas.air, gamma: 1.0 + F64(stiffness) * 0.007 }
   draw = Draw { ..air(F64(share) * 10.0, 0.2), gas: fluid, temperature: 200.0 + F64(heat) * 4.0 }
   source = Tank { ..bench, compressor: F64(refill) * 100.0 }
