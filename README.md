@@ -169,9 +169,11 @@ that leaves the lip parallel to the axis.
 - For a smooth cut, the promise covers any `--min-step` that's accepted. That's tested at the widest
   step, in air at Mach 1.05, 2, 3 and 6, and with the gammas of 1.67 and 1.2 above. Figures for the
   flow are without the option, unless they name it.
-- Two exceptions are known for a smooth cut, and NOTES.md has them as open questions. One is a gamma
-  far above any real gas's, at a high speed and with a step. The other is a 1 mm throat at about
-  Mach 1.015.
+- A gamma above any real gas's is a known exception, with no warning of its own. With `--gamma 3
+  --mach 9.582`, a 10 mm throat and the widest step, a smooth cut leaves a narrow band 1.8% off in
+  speed, against 0.25% without the step.
+- So is a 1 mm throat just above Mach 1. At Mach 1.0148, rounding leaves a band 1% to 1.4% off, with
+  no point left out. A 3 mm throat gives 0.5%. The solvers are least sure so near Mach 1.
 - A smaller throat is accepted, but rounding to 0.000001 mm roughens its wall, most of all near
   Mach 1. A 0.05 mm throat at Mach 1.05 is over 1% off, with no warning.
 
