@@ -1,3 +1,4 @@
+import ./ranges { Percent }
 import ./thinning_model { model_thinned }
 
 fn mach_two(lines: nozzle.LineCount) -> Nozzle {
@@ -42,7 +43,6 @@ test "the throat's arc is cut in small steps, even from a coarse net" {
   }
 }
 
-type Percent = Int where 0 <= it <= 100
 type Lines = Int where 20 <= it <= 40
 
 test "the wall follows the throat's circle in small steps, and then only straightens" (

@@ -5,6 +5,7 @@ import ./contour { Contour, as_float }
 import ./gas { Gas }
 import ./geometry { Line, Point }
 import ./nozzle { Design, LineCount, Nozzle }
+import ./ranges { Percent }
 import ./report
 import ./supply { Tunnel }
 import ./wave_model { worst_bands }
@@ -344,8 +345,6 @@ test "a throat that's only just rounded gives even flow too, if the wall is cut 
   worst = unevenness(smooth_cut(design), mach, 1.4)
   expect worst.core_speed < 0.002 and worst.degrees < 0.1
 }
-
-type Percent = Int where 0 <= it <= 100
 
 // A wall sends a wave wherever it turns outward, and only the arc's waves are canceled. This is too
 // cheap to need the march, so it can be drawn: throats of 1 to 100 mm, and radii of 0.001 to 100.

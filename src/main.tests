@@ -3,6 +3,7 @@ import csv
 import server/scenarios {
   CommandResult, check_all_or_nothing, check_concurrent, read_file, run_command,
 }
+import ./ranges { Percentile }
 import ./shock_model { model_match, model_shock, model_start, model_start_as_cut }
 import ./tank_model { TankModel }
 import ./thinning_model { model_thinned }
@@ -314,9 +315,9 @@ test "a net that leans upstream is rejected, with the advice to round its throat
 
 // The walls are steep enough for lines of either family to lean upstream.
 test "taking a steep net's advice gets it accepted, without giving up its speed" (
-  speed: Percent,
-  stiffness: Percent,
-  roundness: Percent,
+  speed: Percentile,
+  stiffness: Percentile,
+  roundness: Percentile,
 ) with scenarios {
   gas_options = "--mach {6.0 + F64(speed) * 0.008} --gamma {1.05 + F64(stiffness) * 0.0005}"
   design = "{by_default} {gas_options} --lines 40 --throat-radius {F64(roundness - 1) / 50.0} 1e15"
@@ -379,8 +380,6 @@ test "two runs at once don't mix their walls" with scenarios {
   with_tool(() => check_concurrent("{bench} --mach 2", "{bench} --mach 1.5"))
 }
 
-type Percent = Int where 1 <= it <= 99
-
 // Each is a supply pressure, as a share of the one that starts the nozzle or holds an open jet.
 table Supply | share: F64 {
   far_short  | 0.1
@@ -393,10 +392,10 @@ table Supply | share: F64 {
 type Supplies = List<Supply> where 1 <= it.size <= 4
 
 test "the marks, the figure to exceed, the verdict and the exit code agree with a model" (
-  speed: Percent,
-  stiffness: Percent,
-  roundness: Percent,
-  back: Percent,
+  speed: Percentile,
+  stiffness: Percentile,
+  roundness: Percentile,
+  back: Percentile,
   supplies: Supplies,
 ) with scenarios {
   (mach, gamma) = (1.1 + F64(speed) * 0.02, 1.25 + F64(stiffness) * 0.0045)
@@ -431,9 +430,9 @@ test "the marks, the figure to exceed, the verdict and the exit code agree with 
 }
 
 test "what the report says of an open jet agrees with a model" (
-  speed: Percent,
-  stiffness: Percent,
-  back: Percent,
+  speed: Percentile,
+  stiffness: Percentile,
+  back: Percentile,
   supplies: Supplies,
 ) with scenarios {
   (mach, gamma) = (1.1 + F64(speed) * 0.02, 1.25 + F64(stiffness) * 0.0045)
@@ -470,9 +469,9 @@ test "what the report says of an open jet agrees with a model" (
 }
 
 test "the report's length, height and area error describe the file" (
-  speed: Percent,
-  roundness: Percent,
-  size: Percent,
+  speed: Percentile,
+  roundness: Percentile,
+  size: Percentile,
 ) with scenarios {
   mach = 1.2 + F64(speed) * 0.015
   height = 10.0.pow(F64(size) / 16.0 - 3.3)
@@ -802,18 +801,18 @@ fn is_just_under(shown: F64, exact: F64) -> Bool { exact * 0.9989 <= shown <= ex
 fn is_just_over(shown: F64, exact: F64) -> Bool { exact * (1.0 - 1e-9) <= shown <= exact * 1.0011 }
 
 type Source = volume | compressor | both
-type Percents = List<Percent> where 1 <= it.size <= 4
+type Percentiles = List<Percentile> where 1 <= it.size <= 4
 
 test "the seconds, the marks, the advice, the verdict and the exit code agree with a model" (
   source: Source,
-  stiffness: Percent,
-  weight: Percent,
-  heat: Percent,
-  full: Percent,
-  size: Percent,
-  refill: Percent,
-  time: Percent,
-  supplies: Percents,
+  stiffness: Percentile,
+  weight: Percentile,
+  heat: Percentile,
+  full: Percentile,
+  size: Percentile,
+  refill: Percentile,
+  time: Percentile,
+  supplies: Percentiles,
 ) with scenarios {
   model = TankModel {
     gamma: 1.25 + F64(stiffness) * 0.0045,
@@ -1204,10 +1203,10 @@ test "a shock is placed on the wall that's written" with scenarios {
 }
 
 test "the file and its count agree with a model, up to the widest step that a refusal advises" (
-  speed: Percent,
-  roundness: Percent,
-  size: Percent,
-  share: Percent,
+  speed: Percentile,
+  roundness: Percentile,
+  size: Percentile,
+  share: Percentile,
 ) with scenarios {
   height = 10.0.pow(F64(size) / 20.0 - 2.0)
   sizes = "--throat-height {height} --throat-radius {height * F64(roundness - 1) / 20.0}"
@@ -1253,9 +1252,9 @@ table Roundness | heights: F64 {
 test "the report's warnings go by the file that's written, and by its lines and radius" (
   fineness: Fineness,
   roundness: Roundness?,
-  speed: Percent,
-  size: Percent,
-  share: Percent,
+  speed: Percentile,
+  size: Percentile,
+  share: Percentile,
 ) with scenarios {
   set_time_limit(120s)
 
