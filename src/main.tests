@@ -4,15 +4,16 @@ import server/scenarios {
   CommandResult, check_all_or_nothing, check_concurrent, read_file, run_command,
 }
 import ./ranges { Percentile }
-import ./shock_model { model_match, model_shock, model_start, model_start_as_cut }
+import ./shock_model { model_match, model_shock, model_start_of_both }
 import ./tank_model { TankModel }
 import ./thinning_model { model_thinned }
 
-// The options that most cases share.
-const bench = "--throat-height 10 --throat-radius 0 --width 25 --lines 5 --out wall.csv 800"
-
-// The same sizes, with the default lines and radius.
+// The options that most tests start from, with the default lines and radius. An option that's given
+// twice takes its last value, so a test changes one of these by giving it again.
 const by_default = "--throat-height 10 --width 25 --out wall.csv"
+
+// The same with a sharp throat and only five lines, which is quick to trace.
+const quick = "{by_default} --throat-radius 0 --lines 5"
 
 fn with_tool(scene: fn()) {
   scenarios.run(main, autostart: false, files: [("wall.csv", "an earlier design\n")], scene)
@@ -20,7 +21,7 @@ fn with_tool(scene: fn()) {
 
 test "the coordinates are written" with scenarios {
   with_tool(() => {
-    expect run_command("{bench} --mach 2").exit_code == 0
+    expect run_command("{quick} --mach 2 800").exit_code == 0
     expect read_file("wall.csv") == """
       x_mm,y_mm,characteristic
       0.000000,5.000000,
@@ -36,14 +37,13 @@ test "the coordinates are written" with scenarios {
 
 test "the throat's radius is twice its height unless it's given" with scenarios {
   with_tool(() => {
-    expect run_command("{bench} --mach 2 --throat-radius 20").exit_code == 0
+    expect run_command("{quick} --mach 2 --throat-radius 20 800").exit_code == 0
     expect run_command(
       "--mach 2 --throat-height 10 --width 25 --lines 5 -o usual.csv 800"
     ).exit_code == 0
-    text = read_file("usual.csv") else panic("it wasn't written")
-    expect read_file("wall.csv") == text
+    expect read_file("usual.csv") is some(text) and read_file("wall.csv") == text
 
-    point = csv.decode<contour.WallPoint>(text, ',')[40]
+    point = written_points()[40]
     expect contour.as_float(point.x).hypot(contour.as_float(point.y) - 25.0).is_near(20.0, 1e-5)
   })
 }
@@ -79,7 +79,7 @@ test "each pressure gets a row, in the order given" with scenarios {
 
     """
   with_tool(() => {
-    expect run_command("{bench} --mach 2 90 105 150 200 500 1000")
+    expect run_command("{quick} --mach 2 800 90 105 150 200 500 1000")
       == CommandResult { stdout: expected }
   })
 }
@@ -239,7 +239,7 @@ test "a coarse net's warning says how many lines each kind of cut takes" with sc
 test "a net gets a warning unless it has the 50 lines that were found to be enough" with scenarios {
   (lines, opening) = each((49, "WARNING: a wall from only 49 "), (50, "Flat nozzle"))
   with_tool(() => {
-    result = run_command("{bench} --mach 2 --lines {lines}")
+    result = run_command("{quick} --mach 2 --lines {lines} 800")
     expect result.exit_code == 0 and result.stdout.starts_with(opening)
   })
 }
@@ -247,7 +247,7 @@ test "a net gets a warning unless it has the 50 lines that were found to be enou
 test "the exit's area error is that of the rounded coordinates" with scenarios {
   with_tool(() => {
     // The throat and the lip are 50 and 84 millionths of a millimeter high, and not 50 and 84.375.
-    result = run_command("{bench} --mach 2 --lines 50 --throat-height 0.0001")
+    result = run_command("{quick} --mach 2 --lines 50 --throat-height 0.0001 800")
     expect result.stdout.contains("0.0001680 mm (0.444% from the exact area)")
   })
 }
@@ -274,7 +274,7 @@ test "the figure to exceed clears the choking pressure too, a hair above Mach 1"
 test "the gas, its temperature and the back pressure are all used" with scenarios {
   helium = "--gamma 1.6666666667 --gas-constant 2077 --temperature 300 --back-pressure 25"
   with_tool(() => {
-    result = run_command("{bench} --mach 3 --lines 20 {helium}")
+    result = run_command("{quick} --mach 3 --lines 20 {helium} 800")
     expect result.stdout.contains("exit height        30.01 mm")
     expect result.stdout.contains("exit temperature   75.00 K")
     expect result.stdout.contains("800  0.1840  usable   matched")
@@ -294,7 +294,7 @@ test "a rejected design leaves the file alone" with scenarios {
     ("--mach 2 --throat-height 1e-5", "rounding to 0.000001 mm spoils the exit's area."),
   )
   with_tool(() => {
-    result = run_command("{bench} {arguments}")
+    result = run_command("{quick} {arguments} 800")
     expect result.exit_code == 3 and result.stdout == ""
     expect result.stderr.starts_with("nozzle: {message}")
     expect read_file("wall.csv") == "an earlier design\n"
@@ -336,6 +336,14 @@ test "taking a steep net's advice gets it accepted, without giving up its speed"
   })
 }
 
+test "an option that's given twice takes its last value" with scenarios {
+  with_tool(() => {
+    expect run_command("{quick} --mach 3 --mach 2 --lines 6 800")
+      == run_command("{by_default} --throat-radius 0 --mach 2 --lines 6 800")
+    expect characteristic_ends().size == 6
+  })
+}
+
 test "a number out of range is refused by its option's name" with scenarios {
   (option, value) = each(
     ("--mach", "1"),
@@ -358,14 +366,14 @@ test "a number out of range is refused by its option's name" with scenarios {
     ("--run-time", "1e31"),
   )
   with_tool(() => {
-    result = run_command("{bench} --mach 2 {option} {value}")
+    result = run_command("{quick} --mach 2 {option} {value} 800")
     expect result.exit_code == 2 and result.stderr.starts_with("nozzle: {option}")
   })
 }
 
 test "a file that can't be written is reported" with scenarios {
   with_tool(() => {
-    expect run_command("{bench} --mach 2 --out missing/wall.csv") == CommandResult {
+    expect run_command("{quick} --mach 2 --out missing/wall.csv 800") == CommandResult {
       exit_code: 4,
       stderr: "nozzle: the output wasn't written: \"missing/wall.csv\": no such file or folder\n",
     }
@@ -373,11 +381,11 @@ test "a file that can't be written is reported" with scenarios {
 }
 
 test "whatever fails, half a wall is never left to be cut" with scenarios {
-  with_tool(() => check_all_or_nothing("{bench} --mach 2"))
+  with_tool(() => check_all_or_nothing("{quick} --mach 2 800"))
 }
 
 test "two runs at once don't mix their walls" with scenarios {
-  with_tool(() => check_concurrent("{bench} --mach 2", "{bench} --mach 1.5"))
+  with_tool(() => check_concurrent("{quick} --mach 2 800", "{quick} --mach 1.5 800"))
 }
 
 // Each is a supply pressure, as a share of the one that starts the nozzle or holds an open jet.
@@ -403,9 +411,7 @@ test "the marks, the figure to exceed, the verdict and the exit code agree with 
   design = "{gas_options} --throat-height 20 --throat-radius {roundness} --width 25 --lines 12"
   with_tool(() => {
     expect run_command("{design} -o wall.csv 1e6").exit_code == 0
-    text = read_file("wall.csv") else panic("it wasn't written")
-    as_cut = model_start_as_cut(gamma, csv.decode<contour.WallPoint>(text, ','))
-    start = F64(back) * max(model_start(gamma, mach), as_cut)
+    start = F64(back) * model_start_of_both(gamma, mach, written_points())
     pressures = supplies.map(drawn => "{start * drawn.share}")
 
     result = run_command("{design} -o wall.csv {pressures.join(" ")}")
@@ -439,9 +445,7 @@ test "what the report says of an open jet agrees with a model" (
   design = "{by_default} --mach {mach} --gamma {gamma} --back-pressure {back} --lines 12"
   with_tool(() => {
     expect run_command("{design} 1e6").exit_code == 0
-    text = read_file("wall.csv") else panic("it wasn't written")
-    as_cut = model_start_as_cut(gamma, csv.decode<contour.WallPoint>(text, ','))
-    start = F64(back) * max(model_start(gamma, mach), as_cut)
+    start = F64(back) * model_start_of_both(gamma, mach, written_points())
     needed = max(start, 0.4 * F64(back) * model_match(gamma, mach))
     pressures = supplies.map(drawn => needed * drawn.share)
 
@@ -477,9 +481,8 @@ test "the report's length, height and area error describe the file" (
   height = 10.0.pow(F64(size) / 16.0 - 3.3)
   sizes = "--throat-height {height} --throat-radius {height * F64(roundness - 1) / 20.0}"
   with_tool(() => {
-    report_text = run_command("{bench} --mach {mach} {sizes} --lines 12").stdout
-    text = read_file("wall.csv") else panic("it wasn't written")
-    points = csv.decode<contour.WallPoint>(text, ',')
+    report_text = run_command("{quick} --mach {mach} {sizes} --lines 12 800").stdout
+    points = written_points()
     (throat, lip) = (points[0], points[points.size - 1])
     expect (figure_after(report_text, "length") / F64(lip.x)).is_near(1.0, 5e-4)
     expect (figure_after(report_text, "exit height") / F64(lip.y)).is_near(2.0, 1e-3)
@@ -490,15 +493,14 @@ test "the report's length, height and area error describe the file" (
 }
 
 fn characteristic_ends() -> List<contour.WallPoint> {
-  text = read_file("wall.csv") else panic("it wasn't written")
-  csv.decode<contour.WallPoint>(text, ',').filter(point => point.characteristic is not none)
+  written_points().filter(point => point.characteristic is not none)
 }
 
 test "the wall scales with the throat's height, and the mass flow with its area" with scenarios {
   (scale, width) = each((0.25, 40.0), (3.0, 7.0))
   radius = each("", "--throat-radius {20.0 * scale}")
   with_tool(() => {
-    expect run_command("{bench} --mach 2 --throat-radius 20").exit_code == 0
+    expect run_command("{quick} --mach 2 --throat-radius 20 800").exit_code == 0
     usual = characteristic_ends()
 
     sizes = "--throat-height {10.0 * scale} --width {width} {radius}"
@@ -534,9 +536,9 @@ test "absurd numbers give a refusal or a report of real numbers" (
 ) with scenarios {
   gas_options = "--gamma {1.0 + 10.0.powi(gamma)} --temperature 1e{heat} --gas-constant 1e{heat}"
   sizes = "--throat-height 1e{size} --throat-radius 1e{radius}"
-  pressures = "--back-pressure 1e{back} 1e{pressure}"
+  pressures = "--back-pressure 1e{back} 800 1e{pressure}"
   with_tool(() => {
-    result = run_command("{bench} --mach {1.0 + 10.0.powi(mach)} {gas_options} {sizes} {pressures}")
+    result = run_command("{quick} --mach {1.0 + 10.0.powi(mach)} {gas_options} {sizes} {pressures}")
     expect result.exit_code is 0 | 1 | 3
     expect result.stdout.contains("Yes, the supply") == (result.exit_code == 0)
     expect (read_file("wall.csv") == "an earlier design\n") == (result.exit_code == 3)
@@ -563,15 +565,15 @@ test "a tank's options are refused unless they describe a tank" with scenarios {
 
 test "a tank never changes the coordinates, even if it's too small" with scenarios {
   with_tool(() => {
-    expect run_command("{bench} --mach 2 -o usual.csv").exit_code == 0
-    expect run_command("{bench} --mach 2 --tank-pressure 1000 --tank-volume 270").exit_code == 1
+    expect run_command("{quick} --mach 2 -o usual.csv 800").exit_code == 0
+    expect run_command("{quick} --mach 2 --tank-pressure 1000 --tank-volume 270 800").exit_code == 1
     expect read_file("wall.csv") == read_file("usual.csv")
   })
 }
 
 test "there's no Yes if one pressure starts the nozzle and only another lasts" with scenarios {
   with_tool(() => {
-    result = run_command("{bench} --mach 2 --tank-pressure 1000 --tank-volume 270 150")
+    result = run_command("{quick} --mach 2 --tank-pressure 1000 --tank-volume 270 800 150")
     expect result.stdout.contains("800   0.4721   0.9709  SHORT     matched, with no shock\n")
     expect result.stdout.contains("150  0.08852        -  UNUSABLE  shock inside")
     expect result.stdout.ends_with("\n\nNo, the supply can't run this nozzle for 10 s.\n")
@@ -582,8 +584,9 @@ test "there's no Yes if one pressure starts the nozzle and only another lasts" w
 test "the seconds are compared with the run time before they're rounded" with scenarios {
   (run_time, mark, exit_code) = each(("0.97093", "usable", 0), ("0.97094", "SHORT", 1))
   with_tool(() => {
-    result =
-      run_command("{bench} --mach 2 --tank-pressure 1000 --tank-volume 270 --run-time {run_time}")
+    result = run_command(
+      "{quick} --mach 2 --tank-pressure 1000 --tank-volume 270 --run-time {run_time} 800"
+    )
     expect result.stdout.contains(" 0.9709  {mark} ") and Int(result.exit_code) == exit_code
     expect result.stdout.contains(" run this nozzle for {run_time} s.")
   })
@@ -625,7 +628,7 @@ test "a pressure that only just lasts is usable" with scenarios {
 
 test "however large a tank is, it only lasts short of its own pressure" with scenarios {
   with_tool(() => {
-    result = run_command("{bench} --mach 2 --tank-pressure 1000 --tank-volume 1e30")
+    result = run_command("{quick} --mach 2 --tank-pressure 1000 --tank-volume 1e30 800")
     expect result.stdout.contains("  supply lasts below 999.9 kPa\n")
   })
 }
@@ -791,7 +794,7 @@ test "a hot tank's seconds take the compressor's gas to be as hot" with scenario
 test "a size that its option would refuse isn't advised" with scenarios {
   with_tool(() => {
     source = "--tank-pressure 1000 --tank-volume 1e-5 --run-time 1e29"
-    expect run_command("{bench} --mach 2 {source}").stdout
+    expect run_command("{quick} --mach 2 {source} 800").stdout
       .contains("\n800 kPa takes a tank of over 1e30 liters, or a width of under 1e-30 mm.\n")
   })
 }
@@ -830,9 +833,7 @@ test "the seconds, the marks, the advice, the verdict and the exit code agree wi
   with_tool(() => {
     given = pressures.map(kpa => "{kpa}").join(" ")
     result = run_command("--mach 2 --lines 12 -o wall.csv {model.options()} {given}")
-    text = read_file("wall.csv") else panic("it wasn't written")
-    as_cut = model_start_as_cut(model.gamma, csv.decode<contour.WallPoint>(text, ','))
-    start = 101.325 * max(model_start(model.gamma, 2.0), as_cut)
+    start = 101.325 * model_start_of_both(model.gamma, 2.0, written_points())
     usable = pressures.filter(kpa => kpa > start and model.seconds(kpa) >= model.run_time)
     short = pressures.filter(kpa => kpa > start and not usable.has(kpa))
 
@@ -1181,7 +1182,7 @@ test "a step that's longer than the nozzle, or would lose a number, is rejected"
 }
 
 test "a least step doesn't get a rejected design accepted" with scenarios {
-  design = "{bench} --mach 2 --throat-height {each("1e-7", "1e-5")}"
+  design = "{quick} --mach 2 --throat-height {each("1e-7", "1e-5")} 800"
   with_tool(() => {
     result = run_command("{design} --min-step 0.000001")
     expect result.exit_code == 3 and result == run_command(design)
@@ -1189,7 +1190,7 @@ test "a least step doesn't get a rejected design accepted" with scenarios {
 }
 
 test "a shock is placed on the wall that's written" with scenarios {
-  design = "{bench} --mach 2 --throat-radius 20 111.6"
+  design = "{quick} --mach 2 --throat-radius 20 800 111.6"
   with_tool(() => {
     on_arc = figure_after(run_command(design).stdout, "shock inside at x =")
     on_chord = figure_after(run_command("{design} --min-step 3").stdout, "shock inside at x =")
@@ -1210,7 +1211,7 @@ test "the file and its count agree with a model, up to the widest step that a re
 ) with scenarios {
   height = 10.0.pow(F64(size) / 20.0 - 2.0)
   sizes = "--throat-height {height} --throat-radius {height * F64(roundness - 1) / 20.0}"
-  design = "{bench} --mach {1.2 + F64(speed) * 0.015} {sizes} --lines 12"
+  design = "{quick} --mach {1.2 + F64(speed) * 0.015} {sizes} --lines 12 800"
   with_tool(() => {
     expect run_command(design).exit_code == 0
     whole = written_points()

@@ -54,5 +54,10 @@ pub fn model_start_as_cut(gamma: F64, points: [WallPoint]) -> F64 {
   model_start(gamma, model_mach(gamma, F64(points[points.size - 1].y) / F64(points[0].y)))
 }
 
+// A usable pressure has to start both the exact nozzle and the one that's cut.
+pub fn model_start_of_both(gamma: F64, mach: F64, points: [WallPoint]) -> F64 {
+  max(model_start(gamma, mach), model_start_as_cut(gamma, points))
+}
+
 // The supply pressure at which the jet leaves at the back pressure, over the back pressure.
 pub fn model_match(gamma: F64, mach: F64) -> F64 { model_expansion(gamma, mach).0.pow(-gamma) }

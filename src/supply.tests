@@ -1,6 +1,8 @@
 import ./nozzle { Design, Nozzle }
 import ./ranges { Percentile }
-import ./shock_model { model_mach, model_shock, model_start, model_start_as_cut }
+import ./shock_model {
+  model_mach, model_shock, model_start, model_start_as_cut, model_start_of_both,
+}
 
 // The throat is 10 mm high, and `radius` is its wall's, in mm.
 fn tunnel_and_wall(
@@ -130,7 +132,7 @@ test "a pressure just past the model's start is usable, and one just short of it
   mach = 1.0 + F64(speed) * 0.04
   radius = F64(roundness - 1) / 2.0
   (tunnel, wall) = tunnel_and_wall(mach, Gas { ..gas.air, gamma }, radius, 40)
-  start = 100.0 * max(model_start(gamma, mach), model_start_as_cut(gamma, wall.points))
+  start = 100.0 * model_start_of_both(gamma, mach, wall.points)
   expect tunnel.run(wall, start * (1.0 - 1e-9)).regime is :shock_inside(_)
   for excess in [1e-9, 1e-3, 1.0, 1e6] {
     expect tunnel.run(wall, start * (1.0 + excess)).is_usable()
