@@ -52,6 +52,57 @@ test "each pressure gets a row, in the order given" with scenarios {
   })
 }
 
+test "a jet is matched within 1% of the back pressure, and nothing flows at that pressure"
+    with scenarios {
+  expected = """
+    {mach_two_summary}
+        kPa    kg/s  verdict   flow
+      784.8  0.4631  usable    oblique shocks outside the exit
+        785  0.4632  usable    matched, with no shock
+      800.7  0.4725  usable    matched, with no shock
+      800.8  0.4726  usable    expands further outside the exit
+    101.325       0  UNUSABLE  none, as it isn't above the back pressure
+
+    Yes, the supply can run this nozzle. Its lowest usable pressure is 784.8 kPa.
+
+    """
+  with_tool(() => {
+    expect run_command("{by_default} --mach 3 --mach 2 784.8 785 800.7 800.8 101.325")
+      == CommandResult { stdout: expected }
+  })
+}
+
+test "a pressure that starts only the exact nozzle has its shock at the lip" with scenarios {
+  expected = """
+    WARNING: a wall from only 10 characteristics may leave the flow uneven.
+    Use --lines 50 or more if you'll cut a smooth curve, or 200 if you'll cut straight.
+
+    Flat nozzle for Mach 3, from 10 characteristics
+      length             97.21 mm
+      exit height        42.46 mm (0.278% from the exact area)
+      steepest wall      23.53 degrees
+      exit temperature   104.7 K
+
+    Supply pressures for a back pressure of 101.325 kPa, all absolute
+      throat chokes at   102.7 kPa
+      shock leaves above 361.1 kPa
+      open jet needs     1489 kPa
+      jet is matched at  3722 kPa
+
+      kPa    kg/s  verdict   flow
+    360.6  0.2128  UNUSABLE  shock inside at x = 97.21 mm, Mach 3.000
+    361.2  0.2131  usable    strong shocks at the lip; an open jet may separate
+
+    Yes, the supply can run this nozzle. Its lowest usable pressure is 361.2 kPa.
+    An open jet may separate at every usable pressure, and needs more than 1489 kPa.
+
+    """
+  with_tool(() => {
+    expect run_command("{by_default} --mach 3 --lines 10 360.6 361.2")
+      == CommandResult { stdout: expected }
+  })
+}
+
 test "the gas, its temperature and the back pressure are all used" with scenarios {
   helium = "--gamma 1.6666666667 --gas-constant 2077 --temperature 300 --back-pressure 25"
   with_tool(() => {

@@ -282,6 +282,25 @@ test "a size that its option would refuse isn't advised" with scenarios {
   })
 }
 
+test "a width is still advised when no volume can be" with scenarios {
+  expected = """
+    {mach_two_summary}  supply lasts below 17.00 kPa
+
+    kPa    kg/s  seconds  verdict  flow
+    800  0.4721   0.9920  SHORT    matched, with no shock
+
+    800 kPa takes a tank of over 1e30 liters, or a width of 0.5313 mm or less.
+
+    No, the supply can't run this nozzle for 1e+29 s.
+
+    """
+  source = "--tank-pressure 1000 --tank-volume 270 --compressor 500"
+  with_tool(() => {
+    expect run_command("{by_default} --mach 2 {source} --run-time 1e29 800")
+      == CommandResult { exit_code: 1, stdout: expected }
+  })
+}
+
 test "the seconds, the marks, the advice, the verdict and the exit code agree with a model" (
   source: Source,
   stiffness: Percentile,
