@@ -1,234 +1,34 @@
-// Blows gas through the cutting coordinates with a method that shares nothing with the design: the
-// steady Euler equations, marched downstream in finite volumes. It knows no characteristics, and
-// would show any wave or shock that the wall left in the flow.
+// Tests that the flow leaves even and parallel. Each cuts a wall (cuts.tests) and blows gas through
+// it, by a march (euler_model.tests) or by following its waves (wave_model.tests).
 import ./contour { Contour, as_float }
+import ./cuts { corners, natural_spline_through, smooth_cut, spline_through, straight_cut }
+import ./euler_model { unevenness }
 import ./gas { Gas }
-import ./geometry { Line, Point }
 import ./nozzle { Design, LineCount, Nozzle }
 import ./ranges { Percent }
 import ./report
 import ./supply { Tunnel }
 import ./wave_model { worst_bands }
 
-// With fewer cells, the march itself loses enough pressure along the wall to show at Mach 4.
-const cell_count = 400
-
-// The march needs supersonic flow, so it starts just above the speed of sound.
-const throat_mach = 1.01
-
-// The units make the supply's pressure and density both 1.
-data State { density: F64, u: F64, v: F64, pressure: F64 }
-
-// Mass, momentum along the axis and momentum across it.
-type Flux = [F64; 3]
-
-fn State.mach(self, gamma: F64) -> F64 { @u.hypot(@v) / (gamma * @pressure / @density).sqrt() }
-
-// The flux through a face whose normal is (x, y).
-fn State.flux(self, x: F64, y: F64) -> Flux {
-  mass = @density * (@u * x + @v * y)
-  [mass, mass * @u + @pressure * x, mass * @v + @pressure * y]
+// The step is this share of the widest that's accepted.
+fn thinned_by_share(whole: Contour, share: F64) -> Contour {
+  whole.thinned(1e30) catch e { whole.thinned(share * as_float(e.widest)) }
 }
 
-// The supersonic state that has this flux along the axis, and the supply's total enthalpy.
-fn state_of(flux: Flux, gamma: F64) -> State {
-  heat = gamma / (gamma - 1.0)
-  v = flux[2] / flux[0]
-  b = heat * flux[1] / flux[0]
-  u = (b + (b * b - (4.0 * heat - 2.0) * (heat - v * v / 2.0)).sqrt()) / (2.0 * heat - 1.0)
-  State { density: flux[0] / u, u, v, pressure: flux[1] - flux[0] * u }
-}
-
-// The steepest slope at which a disturbance can leave a face that has this slope.
-fn State.spread(self, gamma: F64, slope: F64) -> F64 {
-  sound = gamma * @pressure / @density
-  excess = @u * @u - sound
-  (@u * @v / excess - slope).abs() + (sound * (excess + @v * @v)).sqrt() / excess
-}
-
-// The flux at the top (0.5) or the bottom (-0.5) of a cell, with van Leer's limiter.
-fn at_edge(cells: [Flux], at: Int, offset: F64) -> Flux {
-  if at == 0 or at == cells.size - 1 { return cells[at] }
-
-  var edge = cells[at]
-  for part in 0..3 {
-    below = cells[at][part] - cells[at - 1][part]
-    above = cells[at + 1][part] - cells[at][part]
-    if below * above > 0.0 { edge[part] += offset * 2.0 * below * above / (below + above) }
+// The counts that a coarse net's warning recommends, in the order that it gives them.
+fn advised_lines(coarse: Design) -> List<LineCount> {
+  shape = Nozzle(coarse)
+  tunnel = Tunnel {
+    gas: coarse.gas,
+    mach: coarse.mach,
+    throat_height: 10.0,
+    width: 25.0,
+    temperature: 300.0,
+    back_pressure: 100.0,
   }
 
-  edge
-}
-
-// Rusanov's flux through the face under a cell.
-fn flux_under(cells: [Flux], at: Int, gamma: F64, slope: F64) -> Flux {
-  (lower, upper) = (at_edge(cells, at - 1, 0.5), at_edge(cells, at, -0.5))
-  (below, above) = (state_of(lower, gamma), state_of(upper, gamma))
-  spread = (below.spread(gamma, slope) + above.spread(gamma, slope)) / 2.0
-  var flux = below.flux(-slope, 1.0)
-  for part, other in above.flux(-slope, 1.0) {
-    flux[part] = (flux[part] + other - spread * (upper[part] - lower[part])) / 2.0
-  }
-
-  flux
-}
-
-// Only pressure acts on a boundary. It drops if the boundary turns away from the flow beside it.
-fn State.boundary_flux(self, gamma: F64, slope: F64, outward: F64) -> Flux {
-  mach = @mach(gamma)
-  turn = outward * (slope.atan() - (@v / @u).atan())
-  pressure = @pressure * (-gamma * mach * mach / (mach * mach - 1.0).sqrt() * turn).exp()
-  [0.0, -slope * pressure, pressure]
-}
-
-fn euler_step(edit cells: List<Flux>, gamma: F64, height: F64, slope: F64, run: F64) {
-  var faces: List<Flux> = [state_of(cells[0], gamma).boundary_flux(gamma, 0.0, -1.0)]
-  for at in 1..cell_count {
-    faces.push(flux_under(cells, at, gamma, slope * F64(at) / F64(cell_count)))
-  }
-
-  faces.push(state_of(cells[cell_count - 1], gamma).boundary_flux(gamma, slope, 1.0))
-
-  for at in 0..cell_count {
-    for part in 0..3 {
-      gained = (faces[at][part] - faces[at + 1][part]) * run * F64(cell_count)
-      cells[at][part] = (cells[at][part] * height + gained) / (height + slope * run)
-    }
-  }
-}
-
-// Heun's method. Euler's alone is unstable here, and makes waves of its own in a long nozzle.
-fn step(edit cells: List<Flux>, gamma: F64, height: F64, slope: F64, run: F64) {
-  rise = slope * run
-  var ahead = copy cells
-  euler_step(edit ahead, gamma, height, slope, run)
-  euler_step(edit ahead, gamma, height + rise, slope, run)
-  for at in 0..cell_count {
-    for part in 0..3 {
-      both = cells[at][part] * height + ahead[at][part] * (height + 2.0 * rise)
-      cells[at][part] = both / 2.0 / (height + rise)
-    }
-  }
-}
-
-// The wall as it's cut in straight pieces from each point to the next.
-fn straight_cut(design: Design, throat_height: gas.Positive = 10.0) -> Line {
-  corners(Contour(Nozzle(design), throat_height))
-}
-
-fn corners(wall: Contour) -> Line {
-  wall.points.map(point => Point { x: as_float(point.x), y: as_float(point.y) })
-}
-
-// The wall as it's cut along a cubic spline through the points, which leaves the lip level.
-fn smooth_cut(design: Design, throat_height: gas.Positive = 10.0) -> Line {
-  spline_through(straight_cut(design, throat_height))
-}
-
-fn spline_through(points: Line) -> Line {
-  (runs, chords) = runs_and_chords(points)
-  var slopes = List.filled(points.size, 0.0)
-  for at in 1..runs.size {
-    slopes[at] = (chords[at - 1] * runs[at] + chords[at] * runs[at - 1]) / (runs[at - 1] + runs[at])
-  }
-
-  slopes[0] = 2.0 * chords[0] - slopes[1]
-  curve_through(points, slopes)
-}
-
-// The spline whose curvature never jumps. It has none at the throat, and none at the lip unless
-// it's made to end level. Each sweep at least halves the error in the slopes.
-fn natural_spline_through(points: Line, ends_level: Bool) -> Line {
-  (runs, chords) = runs_and_chords(points)
-  lip = runs.size
-  var slopes = List.filled(points.size, 0.0)
-  for _ in 0..60 {
-    slopes[0] = (3.0 * chords[0] - slopes[1]) / 2.0
-    for at in 1..lip {
-      from_before = (3.0 * chords[at - 1] - slopes[at - 1]) * runs[at]
-      from_after = (3.0 * chords[at] - slopes[at + 1]) * runs[at - 1]
-      slopes[at] = (from_before + from_after) / (2.0 * (runs[at - 1] + runs[at]))
-    }
-
-    if not ends_level {
-      slopes[lip] = (3.0 * chords[lip - 1] - slopes[lip - 1]) / 2.0
-    }
-  }
-
-  curve_through(points, slopes)
-}
-
-// The length along x and the slope of the straight piece from each point to the next.
-fn runs_and_chords(points: Line) -> (List<F64>, List<F64>) {
-  runs = List.filled_by(points.size - 1, at => points[at + 1].x - points[at].x)
-  chords = List.filled_by(runs.size, at => (points[at + 1].y - points[at].y) / runs[at])
-  (runs, chords)
-}
-
-// Cubic pieces, which have these slopes at the points.
-fn curve_through(points: Line, slopes: [F64]) -> Line {
-  (runs, chords) = runs_and_chords(points)
-  var wall: Line = [points[0]]
-  for at, chord in chords {
-    for piece in 1..=20 {
-      share = F64(piece) / 20.0
-      bulge = (slopes[at] - chord) * (1.0 - share) - (slopes[at + 1] - chord) * share
-      run = share * runs[at]
-      wall.push(Point {
-        x: points[at].x + run,
-        y: points[at].y + run * (chord + (1.0 - share) * bulge),
-      })
-    }
-  }
-
-  wall
-}
-
-fn exit_flow(wall: Line, gamma: F64) -> List<State> {
-  temperature = 2.0 / (2.0 + (gamma - 1.0) * throat_mach * throat_mach)
-  density = temperature.pow(1.0 / (gamma - 1.0))
-  u = throat_mach * (gamma * temperature).sqrt()
-  var cells = List.filled(
-    cell_count,
-    State { density, u, v: 0.0, pressure: density * temperature }.flux(1.0, 0.0),
-  )
-
-  for at in 1..wall.size {
-    (start, end) = (wall[at - 1], wall[at])
-    slope = (end.y - start.y) / (end.x - start.x)
-    var left = end.x - start.x
-    while left > 0.0 {
-      height = end.y - slope * left
-      var run = left
-      for cell in cells {
-        run = min(run, 0.5 * height / F64(cell_count) / state_of(cell, gamma).spread(gamma, 0.0))
-      }
-
-      step(edit cells, gamma, height, slope, run)
-      left -= run
-    }
-  }
-
-  cells.map(cell => state_of(cell, gamma))
-}
-
-// The worst errors across the exit. Those in speed are shares of the target Mach number.
-data Unevenness {
-  speed: F64 = 0.0,
-  core_speed: F64 = 0.0,  // without the tenth by the wall, where the march's own losses gather
-  degrees: F64 = 0.0,
-}
-
-fn unevenness(wall: Line, mach: F64, gamma: F64) -> Unevenness {
-  var worst = Unevenness {}
-  for at, state in exit_flow(wall, gamma) {
-    if not state.mach(gamma).is_finite() { panic("the march broke down") }
-    worst.speed = max(worst.speed, (state.mach(gamma) / mach - 1.0).abs())
-    if at < cell_count * 9 / 10 { worst.core_speed = worst.speed }
-    worst.degrees = max(worst.degrees, (state.v / state.u).atan().abs().to_degrees())
-  }
-
-  worst
+  text = report.text(shape, Contour(shape, 10.0), tunnel, [], none)
+  text.lines()[1].words().filter_map(word => LineCount.of(try word.to_int()))
 }
 
 test "the flow leaves even, parallel and at the target speed" {
@@ -258,11 +58,6 @@ test "the default lines and radius give even flow from a 1 mm throat, by either 
   design = Design { gas: Gas { ..gas.air, gamma }, mach, throat_radius: 4.0, lines: 200 }
   worst = unevenness(each(smooth_cut(design, 1.0), straight_cut(design, 1.0)), mach, gamma)
   expect worst.speed < 0.01 and worst.degrees < 0.1
-}
-
-// The step is this share of the widest that's accepted.
-fn thinned_by_share(whole: Contour, share: F64) -> Contour {
-  whole.thinned(1e30) catch e { whole.thinned(share * as_float(e.widest)) }
 }
 
 // The march is blind to the narrow bands that a straight cut of such a wall does leave.
@@ -304,22 +99,6 @@ test "50 lines are enough, if the wall is cut smooth" {
   design = Design { gas: Gas { ..gas.air, gamma }, mach, throat_radius, lines: 50 }
   worst = unevenness(smooth_cut(design), mach, gamma)
   expect worst.core_speed < 0.002 and worst.degrees < 0.1
-}
-
-// The counts that a coarse net's warning recommends, in the order that it gives them.
-fn advised_lines(coarse: Design) -> List<LineCount> {
-  shape = Nozzle(coarse)
-  tunnel = Tunnel {
-    gas: coarse.gas,
-    mach: coarse.mach,
-    throat_height: 10.0,
-    width: 25.0,
-    temperature: 300.0,
-    back_pressure: 100.0,
-  }
-
-  text = report.text(shape, Contour(shape, 10.0), tunnel, [], none)
-  text.lines()[1].words().filter_map(word => LineCount.of(try word.to_int()))
 }
 
 test "the lines that the warning advises give even flow, for either kind of cut" {

@@ -1,6 +1,6 @@
 // Follows the waves that a wall sends into the flow. It has no grid, so it shows bands of uneven
-// flow that are too narrow for the cells of even_flow.tests. It shares nothing with the design, and
-// ignores the losses in a shock, so it only suits a wall whose shocks are weak.
+// flow that are too narrow for the cells of euler_model.tests. It shares nothing with the design,
+// and ignores the losses in a shock, so it only suits a wall whose shocks are weak.
 //
 // A wave is followed down from the wall and on through the axis. Below the axis it stands for its
 // own reflection, so the waves that are rising at y are the ones that are falling at -y.
