@@ -1,6 +1,7 @@
 // Blows gas through a wall with a method that shares nothing with the design: the steady Euler
 // equations, marched downstream in finite volumes. It knows no characteristics, and would show any
 // wave or shock that the wall left in the flow.
+import ./evenness { Unevenness }
 import ./geometry { Line }
 
 // With fewer cells, the march itself loses enough pressure along the wall to show at Mach 4.
@@ -132,19 +133,18 @@ fn exit_flow(wall: Line, gamma: F64) -> List<State> {
   cells.map(cell => state_of(cell, gamma))
 }
 
-// The worst errors across the exit. Those in speed are shares of the target Mach number.
-pub data Unevenness {
-  speed: F64 = 0.0,
-  core_speed: F64 = 0.0,  // without the tenth by the wall, where the march's own losses gather
-  degrees: F64 = 0.0,
-}
+// Where the speed is measured. The core leaves out the tenth of the exit by the wall, where the
+// march's own losses gather. The direction is always measured right across.
+pub type Span = whole_exit | core
 
-pub fn unevenness(wall: Line, mach: F64, gamma: F64) -> Unevenness {
+pub fn march(wall: Line, mach: F64, gamma: F64, speed_in: Span = :whole_exit) -> Unevenness {
   var worst = Unevenness {}
   for at, state in exit_flow(wall, gamma) {
     if not state.mach(gamma).is_finite() { panic("the march broke down") }
-    worst.speed = max(worst.speed, (state.mach(gamma) / mach - 1.0).abs())
-    if at < cell_count * 9 / 10 { worst.core_speed = worst.speed }
+    if speed_in is :whole_exit or at < cell_count * 9 / 10 {
+      worst.speed = max(worst.speed, (state.mach(gamma) / mach - 1.0).abs())
+    }
+
     worst.degrees = max(worst.degrees, (state.v / state.u).atan().abs().to_degrees())
   }
 

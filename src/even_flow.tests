@@ -2,13 +2,17 @@
 // it, by a march (euler_model.tests) or by following its waves (wave_model.tests).
 import ./contour { Contour, as_float }
 import ./cuts { corners, natural_spline_through, smooth_cut, spline_through, straight_cut }
-import ./euler_model { unevenness }
+import ./euler_model { march }
+import ./evenness { Unevenness, even }
 import ./gas { Gas }
 import ./nozzle { Design, LineCount, Nozzle }
 import ./ranges { Percent }
 import ./report
 import ./supply { Tunnel }
-import ./wave_model { worst_bands }
+import ./wave_model { follow_waves }
+
+// In the core of the exit, a smooth cut keeps much closer to its speed than is promised.
+const smooth_core = Unevenness { ..even, speed: 0.002 }
 
 // The step is this share of the widest that's accepted.
 fn thinned_by_share(whole: Contour, share: F64) -> Contour {
@@ -46,8 +50,8 @@ test "the flow leaves even, parallel and at the target speed" {
     (2.0, 1.4, 0.0, 0.01),
   )
   design = Design { gas: Gas { ..gas.air, gamma }, mach, throat_radius, lines: 200 }
-  worst = unevenness(straight_cut(design), mach, gamma)
-  expect worst.speed < tolerance and worst.degrees < 0.1
+  worst = march(straight_cut(design), mach, gamma)
+  expect worst.is_within(Unevenness { ..even, speed: tolerance })
 }
 
 // That's the smallest throat that's promised, and the one that rounding roughens most.
@@ -56,8 +60,8 @@ test "the default lines and radius give even flow from a 1 mm throat, by either 
 
   (mach, gamma) = each((1.05, 1.4), (1.2, 1.67), (2.0, 1.4), (4.0, 1.2), (6.0, 1.4))
   design = Design { gas: Gas { ..gas.air, gamma }, mach, throat_radius: 4.0, lines: 200 }
-  worst = unevenness(each(smooth_cut(design, 1.0), straight_cut(design, 1.0)), mach, gamma)
-  expect worst.speed < 0.01 and worst.degrees < 0.1
+  worst = march(each(smooth_cut(design, 1.0), straight_cut(design, 1.0)), mach, gamma)
+  expect worst.is_within(even)
 }
 
 // The march is blind to the narrow bands that a straight cut of such a wall does leave.
@@ -67,8 +71,8 @@ test "the widest step that's accepted leaves no wide band uneven, by either kind
   mach = each(1.05, 2.0, 3.0, 6.0)
   whole = Contour(Nozzle(Design { gas: gas.air, mach, throat_radius: 4.0, lines: 200 }), 1.0)
   points = corners(thinned_by_share(whole, 1.0))
-  worst = unevenness(each(spline_through(points), points), mach, 1.4)
-  expect worst.speed < 0.01 and worst.degrees < 0.1
+  worst = march(each(spline_through(points), points), mach, 1.4)
+  expect worst.is_within(even)
 }
 
 // The wall turns much further, so each straight piece turns more.
@@ -76,11 +80,11 @@ test "a low gamma gives even flow if it's cut smooth, and is as far off as READM
   set_time_limit(120s)
 
   design = Design { gas: Gas { ..gas.air, gamma: 1.1 }, mach: 5.0, throat_radius: 4.0, lines: 200 }
-  smooth = unevenness(smooth_cut(design, 1.0), 5.0, 1.1)
-  expect smooth.speed < 0.01 and smooth.degrees < 0.1
+  smooth = march(smooth_cut(design, 1.0), 5.0, 1.1)
+  expect smooth.is_within(even)
 
-  straight = unevenness(straight_cut(design, 1.0), 5.0, 1.1)
-  expect straight.speed < 0.01 and straight.degrees.is_near(0.14, 0.006)
+  straight = march(straight_cut(design, 1.0), 5.0, 1.1)
+  expect straight.speed < even.speed and straight.degrees.is_near(0.14, 0.006)
 }
 
 test "50 lines are enough, if the wall is cut smooth" {
@@ -97,8 +101,8 @@ test "50 lines are enough, if the wall is cut smooth" {
     (5.0, 1.4, 4.0),
   )
   design = Design { gas: Gas { ..gas.air, gamma }, mach, throat_radius, lines: 50 }
-  worst = unevenness(smooth_cut(design), mach, gamma)
-  expect worst.core_speed < 0.002 and worst.degrees < 0.1
+  worst = march(smooth_cut(design), mach, gamma, speed_in: :core)
+  expect worst.is_within(smooth_core)
 }
 
 test "the lines that the warning advises give even flow, for either kind of cut" {
@@ -111,8 +115,8 @@ test "the lines that the warning advises give even flow, for either kind of cut"
     smooth_cut(Design { ..coarse, lines: counts[0] }),
     straight_cut(Design { ..coarse, lines: counts[counts.size - 1] }),
   )
-  worst = unevenness(wall, mach, 1.4)
-  expect worst.speed < 0.01 and worst.degrees < 0.1
+  worst = march(wall, mach, 1.4)
+  expect worst.is_within(even)
 }
 
 test "a throat that's only just rounded gives even flow too, if the wall is cut smooth" {
@@ -121,8 +125,8 @@ test "a throat that's only just rounded gives even flow too, if the wall is cut 
   // The radii are 0.2, 0.03 and 0.01 mm.
   (mach, throat_radius, lines) = each((1.1, 0.04, 50), (1.5, 0.006, 200), (2.0, 0.002, 50))
   design = Design { gas: gas.air, mach, throat_radius, lines }
-  worst = unevenness(smooth_cut(design), mach, 1.4)
-  expect worst.core_speed < 0.002 and worst.degrees < 0.1
+  worst = march(smooth_cut(design), mach, 1.4, speed_in: :core)
+  expect worst.is_within(smooth_core)
 }
 
 // A wall sends a wave wherever it turns outward, and only the arc's waves are canceled. This is too
@@ -153,7 +157,7 @@ test "past the arc, a smooth cut never turns outward again" (
     if point.x - start.x < span { continue }
 
     direction = (point.y - start.y).atan2(point.x - start.x)
-    expect (direction - flattest).to_degrees() < 0.1
+    expect (direction - flattest).to_degrees() < even.degrees
     flattest = min(flattest, direction)
     start = point
   }
@@ -172,16 +176,16 @@ test "a coarser net leaves the flow as uneven as README.md says" {
   )
   design = Design { gas: gas.air, mach, throat_radius: 4.0, lines }
   (wall, (percent, degrees)) = each((smooth_cut(design), smooth), (straight_cut(design), straight))
-  worst = unevenness(wall, mach, 1.4)
-  expect (worst.core_speed * 100.0).is_near(percent, 0.06) and worst.degrees.is_near(degrees, 0.006)
+  worst = march(wall, mach, 1.4, speed_in: :core)
+  expect (worst.speed * 100.0).is_near(percent, 0.06) and worst.degrees.is_near(degrees, 0.006)
 }
 
 test "the march notices a wall that was shaped for another gas" {
   set_time_limit(120s)
 
   design = Design { gas: gas.air, mach: 2.4, throat_radius: 4.0, lines: 200 }
-  worst = unevenness(each(straight_cut(design), smooth_cut(design)), 2.4, 1.37)
-  expect worst.core_speed > 0.01 and worst.degrees > 0.1
+  worst = march(each(straight_cut(design), smooth_cut(design)), 2.4, 1.37, speed_in: :core)
+  expect worst.speed > even.speed and worst.degrees > even.degrees
 }
 
 // Each row has the degrees that README.md gives. Following the waves errs on the high side.
@@ -198,12 +202,13 @@ test "a step can leave the flow as uneven as README.md says, where the whole wal
   )
   whole = Contour(Nozzle(Design { gas: gas.air, mach: 2.0, throat_radius, lines }), 10.0)
   worst = [whole.thinned(min_step), whole].map(wall => {
-    if not is_smooth { return worst_bands(corners(wall), 2.0, 1.4) }
-    worst_bands(spline_through(corners(wall)), 2.0, 1.4, waves_across: 300)
+    if not is_smooth { return follow_waves(corners(wall), 2.0, 1.4) }
+    follow_waves(spline_through(corners(wall)), 2.0, 1.4, waves_across: 300)
   })
 
   expect degrees <= worst[0].degrees < degrees + 0.05
-  expect worst[1].speed < 0.01 and worst[1].degrees < if is_smooth { 0.04 } else { 0.1 }
+  expect worst[1].speed < even.speed
+    and worst[1].degrees < if is_smooth { 0.04 } else { even.degrees }
 }
 
 test "where the warning offers a smooth cut, not even a narrow band of it is uneven" {
@@ -222,8 +227,8 @@ test "where the warning offers a smooth cut, not even a narrow band of it is une
   design = Design { gas: Gas { ..gas.air, gamma }, mach, throat_radius, lines }
   whole = Contour(Nozzle(design), throat_height)
   wall = thinned_by_share(whole, share)
-  worst = worst_bands(spline_through(corners(wall)), mach, gamma, waves_across: 300)
-  expect wall.points.size < whole.points.size and worst.speed < 0.01 and worst.degrees < 0.1
+  worst = follow_waves(spline_through(corners(wall)), mach, gamma, waves_across: 300)
+  expect wall.points.size < whole.points.size and worst.is_within(even)
 }
 
 test "even a whole wall, cut straight, has no margin from Mach 2.2 to 4" {
@@ -231,8 +236,8 @@ test "even a whole wall, cut straight, has no margin from Mach 2.2 to 4" {
 
   mach = each(2.2, 3.0, 4.0)
   wall = straight_cut(Design { gas: gas.air, mach, throat_radius: 4.0, lines: 200 })
-  worst = worst_bands(wall, mach, 1.4)
-  expect worst.speed < 0.01 and worst.degrees.is_near(0.1, 0.015)
+  worst = follow_waves(wall, mach, 1.4)
+  expect worst.speed < even.speed and worst.degrees.is_near(even.degrees, 0.015)
 }
 
 test "a natural spline is as far off as README.md says, unless it leaves the lip level" {
@@ -240,7 +245,7 @@ test "a natural spline is as far off as README.md says, unless it leaves the lip
 
   (ends_level, degrees) = each((false, 0.12), (true, 0.02))
   points = straight_cut(Design { gas: gas.air, mach: 2.0, throat_radius: 4.0, lines: 50 })
-  worst = worst_bands(natural_spline_through(points, ends_level), 2.0, 1.4, waves_across: 300)
+  worst = follow_waves(natural_spline_through(points, ends_level), 2.0, 1.4, waves_across: 300)
   expect worst.degrees.is_near(degrees, 0.006)
 }
 
@@ -248,7 +253,7 @@ test "following the waves agrees with the march, where the bands are wide" {
   set_time_limit(120s)
 
   wall = smooth_cut(Design { gas: gas.air, mach: 2.4, throat_radius: 4.0, lines: 50 })
-  (marched, followed) = (unevenness(wall, 2.4, 1.3), worst_bands(wall, 2.4, 1.3))
+  (marched, followed) = (march(wall, 2.4, 1.3), follow_waves(wall, 2.4, 1.3))
   expect followed.degrees.is_near(marched.degrees, 0.05) and marched.degrees > 0.5
   expect followed.speed.is_near(marched.speed, 0.003) and marched.speed > 0.03
 }

@@ -5,6 +5,7 @@
 // A wave is followed down from the wall and on through the axis. Below the axis it stands for its
 // own reflection, so the waves that are rising at y are the ones that are falling at -y.
 import math { pi }
+import ./evenness { Unevenness }
 import ./geometry { Line }
 
 // `turn` is the Prandtl-Meyer angle plus the flow's direction, which a falling wave carries along.
@@ -98,12 +99,9 @@ fn reflect(edit waves: List<Wave>, height: F64, slope: F64) {
   }
 }
 
-// The worst errors across the exit. `speed` is a share of the target Mach number.
-pub data Bands { speed: F64 = 0.0, degrees: F64 = 0.0 }
-
 // The wall sends at least `waves_across` waves while one of them crosses to the axis. The corners
 // of a straight cut read too high with fewer than the default, but a smooth cut needs only 300.
-pub fn worst_bands(wall: Line, mach: F64, gamma: F64, waves_across: Int = 1200) -> Bands {
+pub fn follow_waves(wall: Line, mach: F64, gamma: F64, waves_across: Int = 1200) -> Unevenness {
   gas = MachAngles(gamma)
   var waves: List<Wave> = [
     Wave { y: -wall[0].y, turn: least_turn },
@@ -129,7 +127,7 @@ pub fn worst_bands(wall: Line, mach: F64, gamma: F64, waves_across: Int = 1200) 
     reflect(edit waves, end.y, slope)
   }
 
-  var worst = Bands {}
+  var worst = Unevenness {}
   for at, met in turns_met(waves) {
     if at == 0 { continue }  // It has passed the wall.
 
