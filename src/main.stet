@@ -2,6 +2,7 @@ import cli
 import io
 import system
 import ./contour { Contour, Millimeters, StepTooWide, Uncuttable }
+import ./defaults
 import ./gas { AboveOne, Gas, Positive }
 import ./net { Flaw }
 import ./nozzle { Design, LineCount, Nozzle, TooCoarse }
@@ -13,27 +14,41 @@ import ./tank { Tank }
 type Radius = F64 where 0.0 <= it <= 1e30, "has to be from 0 to 1e30"
 type Pressures = List<Positive> where it.size > 0
 
-const default_lines: LineCount = 200
-
 // Shapes a flat supersonic nozzle, writes its cutting coordinates, and says which supply pressures
 // can run it. Pressures are absolute, not gauge. The gas is air unless you say otherwise.
 data Options {
-  mach: AboveOne,                     // the Mach number at the exit
-  throat_height: Positive,            // the gap between the two shaped walls at the throat
-  width: Positive,                    // the gap between the flat side plates
-  out: cli.File,                      // where to write the coordinates, as CSV
-  pressures: Pressures,               // each supply pressure to try
-  throat_radius: Radius?,             // 0 for a sharp corner (twice the throat's height by default)
-  back_pressure: Positive = 101.325,  // the pressure that the nozzle blows into
-  temperature: Positive = 293.15,     // the supply's temperature
-  gamma: AboveOne = 1.4,              // the gas's ratio of specific heats
-  gas_constant: Positive = 287.05,    // its specific gas constant, in J/(kg K)
-  lines: LineCount = default_lines,   // how many characteristics to send toward the wall
-  min_step: Positive?,                // the least gap along x between points (none by default)
-  tank_pressure: Positive?,           // the pressure in the tank when it's full
-  tank_volume: Positive?,             // the tank's size (none by default)
-  compressor: Positive?,              // inflow, at 101.325 kPa and 293.15 K (none by default)
-  run_time: Positive?,                // how long a run must last (10 by default)
+  // the Mach number at the exit
+  mach: AboveOne,
+  // the gap between the two shaped walls at the throat
+  throat_height: Positive,
+  // the gap between the flat side plates
+  width: Positive,
+  // where to write the coordinates, as CSV
+  out: cli.File,
+  // each supply pressure to try
+  pressures: Pressures,
+  // 0 for a sharp corner (twice the throat's height by default)
+  throat_radius: Radius?,
+  // the pressure that the nozzle blows into
+  back_pressure: Positive = defaults.back_pressure,
+  // the supply's temperature
+  temperature: Positive = defaults.temperature,
+  // the gas's ratio of specific heats
+  gamma: AboveOne = defaults.fluid.gamma,
+  // its specific gas constant, in J/(kg K)
+  gas_constant: Positive = defaults.fluid.constant,
+  // how many characteristics to send toward the wall
+  lines: LineCount = defaults.lines,
+  // the least gap along x between points (none by default)
+  min_step: Positive?,
+  // the pressure in the tank when it's full
+  tank_pressure: Positive?,
+  // the tank's size (none by default)
+  tank_volume: Positive?,
+  // inflow, at 101.325 kPa and 293.15 K (none by default)
+  compressor: Positive?,
+  // how long a run must last (10 by default)
+  run_time: Positive?,
 }
   where tank_pressure is none or tank_volume is not none or compressor is not none,
     "--tank-pressure needs --tank-volume, --compressor or both",
@@ -63,7 +78,7 @@ fn Options.tank(self) -> Tank? {
     pressure: try @tank_pressure,
     volume: @tank_volume else 0.0,
     compressor: @compressor else 0.0,
-    run_time: @run_time else 10.0,
+    run_time: @run_time else defaults.run_time,
   }
 }
 
@@ -119,7 +134,7 @@ fn run(options: Options) -> u8 {
   }
 
   fluid = Gas { gamma: options.gamma, constant: options.gas_constant }
-  default_radius = 2.0 * options.throat_height
+  default_radius = defaults.throat_radius(options.throat_height)
   radius = options.throat_radius else default_radius
   shape = Nozzle(Design {
     gas: fluid,
@@ -132,7 +147,7 @@ fn run(options: Options) -> u8 {
   wall = if options.min_step is some(step) { whole.thinned(step) } else { copy whole }
   thinning = options.min_step.map(_ => Thinning {
     left_out: whole.points.size - wall.points.size,
-    is_below_defaults: options.lines < default_lines or radius < default_radius,
+    is_below_defaults: options.lines < defaults.lines or radius < default_radius,
   })
 
   tunnel = Tunnel {
@@ -152,6 +167,7 @@ fn run(options: Options) -> u8 {
   if supply.lowest_usable(runs) is none { exit_supply_too_weak } else { 0 }
 }
 
+// This keeps its own figures, so that a slip in defaults.stet can't change the claim too.
 spec fn is_below_defaults(options: Options) -> Bool {
   options.lines < 200
     or (options.throat_radius is some(radius) and radius < 2.0 * options.throat_height)
