@@ -2,14 +2,25 @@
 // it, by a march (euler_model.tests) or by following its waves (wave_model.tests).
 import ./contour { Contour, as_float }
 import ./cuts { corners, natural_spline_through, smooth_cut, spline_through, straight_cut }
+import ./defaults
 import ./euler_model { march }
 import ./evenness { Unevenness, even }
-import ./gas { Gas }
+import ./gas { AboveOne, Gas }
 import ./nozzle { Design, LineCount, Nozzle }
 import ./ranges { Percent }
 import ./report
 import ./supply { Tunnel }
 import ./wave_model { follow_waves }
+
+// A Design's radius is in halves of the throat's height, and so are those below. The default is 4,
+// which is 20 mm for a 10 mm throat.
+const default_radius = defaults.throat_radius(2.0)
+
+// The design that the command makes unless it's given --lines or --throat-radius.
+fn by_default(mach: AboveOne, gamma: AboveOne = defaults.fluid.gamma) -> Design {
+  fluid = Gas { ..defaults.fluid, gamma }
+  Design { gas: fluid, mach, throat_radius: default_radius, lines: defaults.lines }
+}
 
 // In the core of the exit, a smooth cut keeps much closer to its speed than is promised.
 const smooth_core = Unevenness { ..even, speed: 0.002 }
@@ -40,16 +51,16 @@ test "the flow leaves even, parallel and at the target speed" {
 
   // The march loses some total pressure at a sharp corner, which slows the cells along the wall.
   (mach, gamma, throat_radius, tolerance) = each(
-    (1.5, 1.4, 4.0, 0.005),
-    (2.4, 1.4, 4.0, 0.005),
+    (1.5, 1.4, default_radius, 0.005),
+    (2.4, 1.4, default_radius, 0.005),
     (2.4, 1.4, 30.0, 0.005),
-    (4.0, 1.4, 4.0, 0.005),
-    (6.0, 1.4, 4.0, 0.005),
+    (4.0, 1.4, default_radius, 0.005),
+    (6.0, 1.4, default_radius, 0.005),
     (8.0, 1.4, 30.0, 0.005),
-    (3.0, 1.67, 4.0, 0.005),
+    (3.0, 1.67, default_radius, 0.005),
     (2.0, 1.4, 0.0, 0.01),
   )
-  design = Design { gas: Gas { ..gas.air, gamma }, mach, throat_radius, lines: 200 }
+  design = Design { ..by_default(mach, gamma), throat_radius }
   worst = march(straight_cut(design), mach, gamma)
   expect worst.is_within(Unevenness { ..even, speed: tolerance })
 }
@@ -59,7 +70,7 @@ test "the default lines and radius give even flow from a 1 mm throat, by either 
   set_time_limit(120s)
 
   (mach, gamma) = each((1.05, 1.4), (1.2, 1.67), (2.0, 1.4), (4.0, 1.2), (6.0, 1.4))
-  design = Design { gas: Gas { ..gas.air, gamma }, mach, throat_radius: 4.0, lines: 200 }
+  design = by_default(mach, gamma)
   worst = march(each(smooth_cut(design, 1.0), straight_cut(design, 1.0)), mach, gamma)
   expect worst.is_within(even)
 }
@@ -69,7 +80,7 @@ test "the widest step that's accepted leaves no wide band uneven, by either kind
   set_time_limit(120s)
 
   mach = each(1.05, 2.0, 3.0, 6.0)
-  whole = Contour(Nozzle(Design { gas: gas.air, mach, throat_radius: 4.0, lines: 200 }), 1.0)
+  whole = Contour(Nozzle(by_default(mach)), 1.0)
   points = corners(thinned_by_share(whole, 1.0))
   worst = march(each(spline_through(points), points), mach, 1.4)
   expect worst.is_within(even)
@@ -79,7 +90,7 @@ test "the widest step that's accepted leaves no wide band uneven, by either kind
 test "a low gamma gives even flow if it's cut smooth, and is as far off as README.md says if not" {
   set_time_limit(120s)
 
-  design = Design { gas: Gas { ..gas.air, gamma: 1.1 }, mach: 5.0, throat_radius: 4.0, lines: 200 }
+  design = by_default(5.0, 1.1)
   smooth = march(smooth_cut(design, 1.0), 5.0, 1.1)
   expect smooth.is_within(even)
 
@@ -91,16 +102,16 @@ test "50 lines are enough, if the wall is cut smooth" {
   set_time_limit(120s)
 
   (mach, gamma, throat_radius) = each(
-    (1.1, 1.4, 4.0),
+    (1.1, 1.4, default_radius),
     (1.5, 1.1, 0.0),
-    (2.0, 1.4, 4.0),
+    (2.0, 1.4, default_radius),
     (2.0, 1.67, 200.0),
     (3.0, 1.4, 0.0),
     (3.0, 1.2, 30.0),
     (4.0, 1.67, 1.0),
-    (5.0, 1.4, 4.0),
+    (5.0, 1.4, default_radius),
   )
-  design = Design { gas: Gas { ..gas.air, gamma }, mach, throat_radius, lines: 50 }
+  design = Design { ..by_default(mach, gamma), throat_radius, lines: 50 }
   worst = march(smooth_cut(design), mach, gamma, speed_in: :core)
   expect worst.is_within(smooth_core)
 }
@@ -109,7 +120,7 @@ test "the lines that the warning advises give even flow, for either kind of cut"
   set_time_limit(120s)
 
   mach = each(1.5, 3.0, 5.0)
-  coarse = Design { gas: gas.air, mach, throat_radius: 4.0, lines: 40 }
+  coarse = Design { ..by_default(mach), lines: 40 }
   counts = advised_lines(coarse)
   wall = each(
     smooth_cut(Design { ..coarse, lines: counts[0] }),
@@ -124,7 +135,7 @@ test "a throat that's only just rounded gives even flow too, if the wall is cut 
 
   // The radii are 0.2, 0.03 and 0.01 mm.
   (mach, throat_radius, lines) = each((1.1, 0.04, 50), (1.5, 0.006, 200), (2.0, 0.002, 50))
-  design = Design { gas: gas.air, mach, throat_radius, lines }
+  design = Design { ..by_default(mach), throat_radius, lines }
   worst = march(smooth_cut(design), mach, 1.4, speed_in: :core)
   expect worst.is_within(smooth_core)
 }
@@ -174,7 +185,7 @@ test "a coarser net leaves the flow as uneven as README.md says" {
     (3.0, 20, (0.1, 0.04), (1.6, 0.76)),
     (3.0, 50, (0.0, 0.01), (0.4, 0.25)),
   )
-  design = Design { gas: gas.air, mach, throat_radius: 4.0, lines }
+  design = Design { ..by_default(mach), lines }
   (wall, (percent, degrees)) = each((smooth_cut(design), smooth), (straight_cut(design), straight))
   worst = march(wall, mach, 1.4, speed_in: :core)
   expect (worst.speed * 100.0).is_near(percent, 0.06) and worst.degrees.is_near(degrees, 0.006)
@@ -183,7 +194,7 @@ test "a coarser net leaves the flow as uneven as README.md says" {
 test "the march notices a wall that was shaped for another gas" {
   set_time_limit(120s)
 
-  design = Design { gas: gas.air, mach: 2.4, throat_radius: 4.0, lines: 200 }
+  design = by_default(2.4)
   worst = march(each(straight_cut(design), smooth_cut(design)), 2.4, 1.37, speed_in: :core)
   expect worst.speed > even.speed and worst.degrees > even.degrees
 }
@@ -195,12 +206,12 @@ test "a step can leave the flow as uneven as README.md says, where the whole wal
   // The radii are 1, 0.2 and 20 mm.
   (lines, throat_radius, min_step, is_smooth, degrees) = each(
     (50, 0.2, 0.3, true, 0.85),
-    (200, 0.04, 0.05, true, 0.32),
-    (50, 4.0, 0.3, true, 0.15),
-    (200, 4.0, 0.093222, false, 0.14),
-    (200, 4.0, 0.05, false, 0.11),
+    (defaults.lines, 0.04, 0.05, true, 0.32),
+    (50, default_radius, 0.3, true, 0.15),
+    (defaults.lines, default_radius, 0.093222, false, 0.14),
+    (defaults.lines, default_radius, 0.05, false, 0.11),
   )
-  whole = Contour(Nozzle(Design { gas: gas.air, mach: 2.0, throat_radius, lines }), 10.0)
+  whole = Contour(Nozzle(Design { ..by_default(2.0), throat_radius, lines }), 10.0)
   worst = [whole.thinned(min_step), whole].map(wall => {
     if not is_smooth { return follow_waves(corners(wall), 2.0, 1.4) }
     follow_waves(spline_through(corners(wall)), 2.0, 1.4, waves_across: 300)
@@ -215,16 +226,16 @@ test "where the warning offers a smooth cut, not even a narrow band of it is une
   set_time_limit(120s)
 
   (mach, gamma, throat_height, throat_radius, lines, share) = each(
-    (1.2, 1.67, 1.0, 4.0, 200, 1.0),
-    (2.0, 1.4, 10.0, 4.0, 200, 1.0),
-    (3.0, 1.4, 10.0, 4.0, 200, 1.0),
-    (3.0, 1.4, 10.0, 4.0, 200, 0.5),
-    (4.0, 1.2, 1.0, 4.0, 200, 1.0),
-    (6.0, 1.4, 1.0, 4.0, 200, 1.0),
+    (1.2, 1.67, 1.0, default_radius, defaults.lines, 1.0),
+    (2.0, 1.4, 10.0, default_radius, defaults.lines, 1.0),
+    (3.0, 1.4, 10.0, default_radius, defaults.lines, 1.0),
+    (3.0, 1.4, 10.0, default_radius, defaults.lines, 0.5),
+    (4.0, 1.2, 1.0, default_radius, defaults.lines, 1.0),
+    (6.0, 1.4, 1.0, default_radius, defaults.lines, 1.0),
     (3.0, 1.667, 4.0, 5.0, 300, 1.0),
-    (2.0, 1.4, 10.0, 40.0, 200, 1.0),
+    (2.0, 1.4, 10.0, 40.0, defaults.lines, 1.0),
   )
-  design = Design { gas: Gas { ..gas.air, gamma }, mach, throat_radius, lines }
+  design = Design { ..by_default(mach, gamma), throat_radius, lines }
   whole = Contour(Nozzle(design), throat_height)
   wall = thinned_by_share(whole, share)
   worst = follow_waves(spline_through(corners(wall)), mach, gamma, waves_across: 300)
@@ -235,7 +246,7 @@ test "even a whole wall, cut straight, has no margin from Mach 2.2 to 4" {
   set_time_limit(120s)
 
   mach = each(2.2, 3.0, 4.0)
-  wall = straight_cut(Design { gas: gas.air, mach, throat_radius: 4.0, lines: 200 })
+  wall = straight_cut(by_default(mach))
   worst = follow_waves(wall, mach, 1.4)
   expect worst.speed < even.speed and worst.degrees.is_near(even.degrees, 0.015)
 }
@@ -244,7 +255,7 @@ test "a natural spline is as far off as README.md says, unless it leaves the lip
   set_time_limit(120s)
 
   (ends_level, degrees) = each((false, 0.12), (true, 0.02))
-  points = straight_cut(Design { gas: gas.air, mach: 2.0, throat_radius: 4.0, lines: 50 })
+  points = straight_cut(Design { ..by_default(2.0), lines: 50 })
   worst = follow_waves(natural_spline_through(points, ends_level), 2.0, 1.4, waves_across: 300)
   expect worst.degrees.is_near(degrees, 0.006)
 }
@@ -252,7 +263,7 @@ test "a natural spline is as far off as README.md says, unless it leaves the lip
 test "following the waves agrees with the march, where the bands are wide" {
   set_time_limit(120s)
 
-  wall = smooth_cut(Design { gas: gas.air, mach: 2.4, throat_radius: 4.0, lines: 50 })
+  wall = smooth_cut(Design { ..by_default(2.4), lines: 50 })
   (marched, followed) = (march(wall, 2.4, 1.3), follow_waves(wall, 2.4, 1.3))
   expect followed.degrees.is_near(marched.degrees, 0.05) and marched.degrees > 0.5
   expect followed.speed.is_near(marched.speed, 0.003) and marched.speed > 0.03

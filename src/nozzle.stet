@@ -13,7 +13,12 @@ part throat
 // Checking every pair of lines takes time in proportion to the cube of their number.
 pub type LineCount = Int where 2 <= it <= 1000
 
-pub data Design { gas: Gas, mach: AboveOne, throat_radius: F64, lines: LineCount }
+pub data Design {
+  gas: Gas,
+  mach: AboveOne,
+  throat_radius: F64,  // in halves of the throat's height
+  lines: LineCount,
+}
 
 pub type Nozzle {
   pub readonly design: Design,
