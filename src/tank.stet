@@ -42,7 +42,8 @@ pub fn Tank.endurance(self, draw: Draw) -> Endurance {
 }
 
 pub fn Tank.lasts(self, draw: Draw) -> Bool {
-  // The run is as long as was asked, by the owner's formula.
+  // The pressure is below the tank's, and either the compressor keeps up or the tank takes at least
+  // the run time to drain. README.md gives that rule under "How long a tank lasts".
   claim result
     == (draw.pressure < @pressure
       and (@refill(draw.gas) >= draw.mass_flow or seconds_to_drain(self, draw) >= @run_time))
