@@ -1,7 +1,7 @@
 // The relations of a perfect gas with constant specific heats. Angles are in radians, and a
 // "total" pressure or temperature is the one that the gas has when it's at rest.
 import ./roots
-import ./rounding { product_grows, quotient_grows }
+import ./float_order { product_grows, quotient_grows }
 
 // A size, a pressure or the like. The range is far wider than any laboratory's, and is only there
 // so that products of a few of them can't overflow.

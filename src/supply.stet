@@ -3,7 +3,7 @@
 import ./contour { Contour, as_float }
 import ./gas { AboveOne, Gas, Positive, least_positive, most_positive }
 import ./roots
-import ./rounding { product_grows, quotient_grows }
+import ./float_order { product_grows, quotient_grows }
 import ./tank { Draw, Tank }
 
 part lasting

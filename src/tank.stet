@@ -1,7 +1,7 @@
 // How long a tank, and the compressor that refills it, can hold a supply pressure through a
 // regulator. Pressures are absolute, in kPa.
 import ./gas { Gas, Positive }
-import ./rounding { product_grows, quotient_grows }
+import ./float_order { product_grows, quotient_grows }
 
 // It's 0 if there's no reserve, or no compressor.
 pub type Amount = F64 where 0.0 <= it <= 1e30

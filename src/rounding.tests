@@ -1,13 +1,13 @@
 type Digits = Int where 1000 <= it <= 9999
-type Exponent = Int where -33 <= it <= 40
+type Magnitude = Int where -33 <= it <= 40
 
 fn read_back(text: Str) -> F64 { text.to_float() else panic("it isn't a number") }
 
 test "a threshold goes up to the next figure, however little it's past the last" (
   digits: Digits,
-  exponent: Exponent,
+  magnitude: Magnitude,
 ) {
-  round = F64.from_decimal(digits, exponent)
+  round = F64.from_decimal(digits, magnitude)
   expect read_back(rounded_up(round)) == round
 
   value = each(round.nextafter(0.0), round.nextafter(1e99), round * 1.00005)
@@ -16,9 +16,9 @@ test "a threshold goes up to the next figure, however little it's past the last"
 
 test "a limit goes down to the last figure, however little it's short of the next" (
   digits: Digits,
-  exponent: Exponent,
+  magnitude: Magnitude,
 ) {
-  round = F64.from_decimal(digits, exponent)
+  round = F64.from_decimal(digits, magnitude)
   expect read_back(rounded_down(round)) == round
 
   value = each(round.nextafter(0.0), round.nextafter(1e99), round * 0.99995)
