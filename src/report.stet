@@ -25,7 +25,7 @@ pub fn text(
 
   coarse = if shape.design.lines < enough_lines { "{coarse_warning(shape)}\n" } else { "" }
   figures = summary(shape, wall, tunnel, thinning?.left_out)
-  rows = pressure_table(tunnel, runs) + advice(tunnel, runs)
+  rows = pressure_table(tunnel, runs) + short_row_advice(tunnel, runs)
   "{coarse}{thinning_warning(thinning)}{figures}\n{rows}\n{verdict(wall, tunnel, runs)}\n"
 }
 
@@ -85,14 +85,25 @@ fn summary(shape: Nozzle, wall: Contour, tunnel: Tunnel, left_out: Int?) -> Text
     """
 }
 
+// The numbers come first, and line up on the right. The seconds are only given if there's a tank.
 fn pressure_table(tunnel: Tunnel, runs: [Run]) -> Text {
-  var rows: List<List<Text>> = [["kPa", "kg/s", "verdict", "flow"]]
-  for run in runs { rows.push(row(run)) }
-  source = tunnel.tank else return unicode.format_table(rows, [:right, :right])
+  units: List<Text> = if tunnel.tank is none { ["kPa", "kg/s"] } else { ["kPa", "kg/s", "seconds"] }
+  var rows: List<List<Text>> = [units + ["verdict", "flow"]]
+  for run in runs { rows.push(row(tunnel, run)) }
+  unicode.format_table(rows, List.filled(units.size, unicode.Align.right))
+}
 
-  rows[0].insert(2, "seconds")
-  for at, run in runs { rows[at + 1].insert(2, duration(tunnel, source, run)) }
-  unicode.format_table(rows, [:right, :right, :right])
+fn row(tunnel: Tunnel, run: Run) -> List<Text> {
+  // The mark is in the last column but one.
+  claim result.size == (if tunnel.tank is none { 4 } else { 5 })
+    and (result[result.size - 2] == "usable") == run.is_usable()
+  claim (result[result.size - 2] == "SHORT") == (is_started(run.regime) and not run.lasts)
+  claim if run.regime is :shock_inside(_) { result[result.size - 2] == "UNUSABLE" }
+
+  var numbers: List<Text> = ["{run.pressure}", figure(run.mass_flow)]
+  if tunnel.tank is some(source) { numbers.push(duration(tunnel, source, run)) }
+  mark = if run.is_usable() { "usable" } else if run.is_short() { "SHORT" } else { "UNUSABLE" }
+  numbers + [mark, describe(run.regime)]
 }
 
 fn duration(tunnel: Tunnel, source: Tank, run: Run) -> Text {
@@ -102,15 +113,6 @@ fn duration(tunnel: Tunnel, source: Tank, run: Run) -> Text {
     :steady => "steady"
     :seconds(seconds) => rounded_down(seconds)
   }
-}
-
-fn row(run: Run) -> List<Text> {
-  claim result.size == 4 and (result[2] == "usable") == run.is_usable()
-  claim (result[2] == "SHORT") == (is_started(run.regime) and not run.lasts)
-  claim if run.regime is :shock_inside(_) { result[2] == "UNUSABLE" }
-
-  mark = if run.is_usable() { "usable" } else if run.is_short() { "SHORT" } else { "UNUSABLE" }
-  ["{run.pressure}", figure(run.mass_flow), mark, describe(run.regime)]
 }
 
 fn describe(regime: Regime) -> Text {
@@ -126,13 +128,14 @@ fn describe(regime: Regime) -> Text {
 }
 
 // A blank line, and then one for each SHORT row. It's empty if there are none.
-fn advice(tunnel: Tunnel, runs: [Run]) -> Text {
+fn short_row_advice(tunnel: Tunnel, runs: [Run]) -> Text {
   source = tunnel.tank else return ""
-  lines = runs.filter(run => run.is_short()).map(run => remedy(tunnel, source, run.pressure))
+  lines =
+    runs.filter(run => run.is_short()).map(run => what_would_last(tunnel, source, run.pressure))
   if lines.is_empty() { "" } else { "\n{lines.join("\n")}\n" }
 }
 
-fn remedy(tunnel: Tunnel, source: Tank, pressure: Positive) -> Text {
+fn what_would_last(tunnel: Tunnel, source: Tank, pressure: Positive) -> Text {
   if pressure >= source.pressure { return "{pressure} kPa isn't below the tank's pressure." }
 
   // A figure that its option would refuse isn't given as one to take.
