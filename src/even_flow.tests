@@ -8,8 +8,7 @@ import ./evenness { Unevenness, even }
 import ./gas { AboveOne, Gas }
 import ./nozzle { Design, LineCount, Nozzle }
 import ./ranges { Percent }
-import ./report
-import ./supply { Tunnel }
+import ./warnings
 import ./wave_model { follow_waves }
 
 // A Design's radius is in halves of the throat's height, and so are those below. The default is 4,
@@ -31,18 +30,9 @@ fn thinned_by_share(whole: Contour, share: F64) -> Contour {
 }
 
 // The counts that a coarse net's warning recommends, in the order that it gives them.
-fn advised_lines(coarse: Design) -> List<LineCount> {
-  shape = Nozzle(coarse)
-  tunnel = Tunnel {
-    gas: coarse.gas,
-    mach: coarse.mach,
-    throat_height: 10.0,
-    width: 25.0,
-    temperature: 300.0,
-    back_pressure: 100.0,
-  }
-
-  text = report.text(shape, Contour(shape, 10.0), tunnel, [], none)
+fn advised_lines() -> List<LineCount> {
+  coarse = warnings.Wall { lines: 40, throat_height: 10.0, throat_radius: 20.0, left_out: 0 }
+  text = warnings.text(coarse)
   text.lines()[1].words().filter_map(word => LineCount.of(try word.to_int()))
 }
 
@@ -120,11 +110,10 @@ test "the lines that the warning advises give even flow, for either kind of cut"
   set_time_limit(120s)
 
   mach = each(1.5, 3.0, 5.0)
-  coarse = Design { ..by_default(mach), lines: 40 }
-  counts = advised_lines(coarse)
+  counts = advised_lines()
   wall = each(
-    smooth_cut(Design { ..coarse, lines: counts[0] }),
-    straight_cut(Design { ..coarse, lines: counts[counts.size - 1] }),
+    smooth_cut(Design { ..by_default(mach), lines: counts[0] }),
+    straight_cut(Design { ..by_default(mach), lines: counts[counts.size - 1] }),
   )
   worst = march(wall, mach, 1.4)
   expect worst.is_within(even)

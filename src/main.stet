@@ -7,9 +7,10 @@ import ./gas { AboveOne, Gas, Positive }
 import ./net { Flaw }
 import ./nozzle { Design, LineCount, Nozzle, TooCoarse }
 import ./refusals
-import ./report { Thinning }
+import ./report
 import ./supply { Tunnel }
 import ./tank { Tank }
+import ./warnings
 
 type Radius = F64 where 0.0 <= it <= 1e30, "has to be from 0 to 1e30"
 type Pressures = List<Positive> where it.size > 0
@@ -126,16 +127,15 @@ fn run(options: Options) -> u8 {
       any save_contour(_, saved) returned _ {
         if saved.points != designed.points {
           io.printed() is some(out)
-            and (out.contains(report.smooth_cut_warning)
-              or (out.contains(report.straight_cut_warning) and not is_below_defaults(options)))
+            and (out.contains(warnings.smooth_cut_warning)
+              or (out.contains(warnings.straight_cut_warning) and not is_below_defaults(options)))
         }
       }
     }
   }
 
   fluid = Gas { gamma: options.gamma, constant: options.gas_constant }
-  default_radius = defaults.throat_radius(options.throat_height)
-  radius = options.throat_radius else default_radius
+  radius = options.throat_radius else defaults.throat_radius(options.throat_height)
   shape = Nozzle(Design {
     gas: fluid,
     mach: options.mach,
@@ -145,9 +145,12 @@ fn run(options: Options) -> u8 {
 
   whole = Contour(shape, options.throat_height)
   wall = if options.min_step is some(step) { whole.thinned(step) } else { copy whole }
-  thinning = options.min_step.map(_ => Thinning {
-    left_out: whole.points.size - wall.points.size,
-    is_below_defaults: options.lines < defaults.lines or radius < default_radius,
+  left_out = whole.points.size - wall.points.size
+  warning = warnings.text(warnings.Wall {
+    lines: options.lines,
+    throat_height: options.throat_height,
+    throat_radius: radius,
+    left_out,
   })
 
   tunnel = Tunnel {
@@ -163,7 +166,8 @@ fn run(options: Options) -> u8 {
   runs = options.pressures.map(pressure => tunnel.run(wall, pressure))
 
   save_contour(options.out.path(), wall)
-  io.with_stdout(add => add(report.text(shape, wall, tunnel, runs, thinning)))
+  findings = report.text(shape, wall, tunnel, runs, options.min_step.map(_ => left_out))
+  io.with_stdout(add => add("{warning}{findings}"))
   if supply.lowest_usable(runs) is none { exit_supply_too_weak } else { 0 }
 }
 

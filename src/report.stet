@@ -7,60 +7,11 @@ import ./rounding { figure, rounded_down, rounded_up }
 import ./supply { Regime, Run, Tunnel, is_started }
 import ./tank { Tank }
 
-// What a least step did to the wall.
-pub data Thinning {
-  left_out: Int,            // how many points it lost
-  is_below_defaults: Bool,  // it has fewer lines or a smaller radius than the default
-}
-
-// `thinning` is none if no least step was asked for.
-pub fn text(
-  shape: Nozzle,
-  wall: Contour,
-  tunnel: Tunnel,
-  runs: [Run],
-  thinning: Thinning?,
-) -> Text {
-  claim result.contains(thinning_warning(thinning))
-
-  coarse = if shape.design.lines < enough_lines { "{coarse_warning(shape)}\n" } else { "" }
-  figures = summary(shape, wall, tunnel, thinning?.left_out)
+// `left_out` counts the points that were lost to a least step, and is none if there was no step.
+pub fn text(shape: Nozzle, wall: Contour, tunnel: Tunnel, runs: [Run], left_out: Int?) -> Text {
+  figures = summary(shape, wall, tunnel, left_out)
   rows = pressure_table(tunnel, runs) + short_row_advice(tunnel, runs)
-  "{coarse}{thinning_warning(thinning)}{figures}\n{rows}\n{verdict(wall, tunnel, runs)}\n"
-}
-
-// With fewer, a wall can have the right exit area and still leave waves (even_flow.tests).
-const enough_lines = 50
-
-fn coarse_warning(shape: Nozzle) -> Text {
-  """
-    WARNING: a wall from only {shape.design.lines} characteristics may leave the flow uneven.
-    Use --lines {enough_lines} or more if you'll cut a smooth curve, or 200 if you'll cut straight.
-
-    """
-}
-
-// Below the defaults, too few points may be left for a curve through them to follow the throat's
-// arc (even_flow.tests).
-pub const smooth_cut_warning = """
-  WARNING: with points left out, even a smooth cut may leave the flow uneven.
-  For a smooth cut, use at least the default --lines and --throat-radius, or drop --min-step.
-
-
-  """
-
-// Otherwise a curve still does, but the corners between straight pieces may be too sharp.
-pub const straight_cut_warning = """
-  WARNING: with points left out, a straight cut may leave the flow uneven.
-  Cut a smooth curve, or drop --min-step.
-
-
-  """
-
-fn thinning_warning(thinning: Thinning?) -> Str {
-  loss = thinning else return ""
-  if loss.left_out == 0 { return "" }
-  if loss.is_below_defaults { smooth_cut_warning } else { straight_cut_warning }
+  "{figures}\n{rows}\n{verdict(wall, tunnel, runs)}\n"
 }
 
 fn summary(shape: Nozzle, wall: Contour, tunnel: Tunnel, left_out: Int?) -> Text {
