@@ -257,3 +257,22 @@ test "following the waves agrees with the march, where the bands are wide" {
   expect followed.degrees.is_near(marched.degrees, 0.05) and marched.degrees > 0.5
   expect followed.speed.is_near(marched.speed, 0.003) and marched.speed > 0.03
 }
+
+// This and the next are the known exceptions to even flow. Each is tried beside a wall that's even.
+test "a gamma above any real gas's lets a step spoil a smooth cut, as README.md says" {
+  set_time_limit(120s)
+
+  whole = Contour(Nozzle(by_default(9.582, 3.0)), 10.0)
+  (wall, percent) = each((thinned_by_share(whole, 1.0), 1.8), (whole, 0.25))
+  worst = follow_waves(spline_through(corners(wall)), 9.582, 3.0, waves_across: 300)
+  expect (worst.speed * 100.0).is_near(percent, 0.06)
+}
+
+// So near the speed of sound, 300 waves read a little low even for a smooth cut.
+test "rounding spoils a 1 mm throat just above Mach 1, as README.md says" {
+  set_time_limit(120s)
+
+  (throat_height, percent) = each((1.0, 1.4), (3.0, 0.5))
+  worst = follow_waves(smooth_cut(by_default(1.0148), throat_height), 1.0148, 1.4)
+  expect (worst.speed * 100.0).is_near(percent, 0.05)
+}
