@@ -1,5 +1,5 @@
 // What the nozzle does at each supply pressure, by one-dimensional flow with a normal shock.
-// Pressures are absolute, in kPa.
+// Pressures are absolute, in kPa. Whether a tank lasts at that pressure is in lasting.stet.
 import ./contour { Contour, as_float }
 import ./gas { AboveOne, Gas, Positive, least_positive, most_positive }
 import ./roots

@@ -1,5 +1,6 @@
-// A model of the tank for the tests, in SI units, from the owner's formula and the textbook's for a
-// choked throat. It solves for each figure directly, where the program searches.
+// A model of the tank for the tests, in SI units. It's written from the formula that README.md
+// gives under "How long a tank lasts", and the textbook's for a choked throat. It solves for each
+// figure directly, where the program searches.
 
 pub data TankModel {
   gamma: F64,

@@ -1,4 +1,7 @@
-// Thins a wall just as the ticket words it, with no thought for speed or for the characteristics.
+// A model of `--min-step` for the tests, with no thought for speed. The throat and the lip stay.
+// Then the numbered points are taken in downstream order, and after them the rest, and each stays
+// if it's at least the step from all that have. Where that loses a numbered point, the program has
+// to refuse the step.
 import ./contour { Millimeters, WallPoint }
 
 pub fn model_thinned(points: [WallPoint], step: Millimeters) -> List<WallPoint> {

@@ -36,7 +36,8 @@ test "a net that leans upstream is rejected, with the advice to round its throat
   })
 }
 
-// The walls are steep enough for lines of either family to lean upstream.
+// From Mach 6 to 6.8, with a gamma from 1.05 to 1.1, the walls are steep enough for lines of either
+// family to lean upstream.
 test "taking a steep net's advice gets it accepted, without giving up its speed" (
   speed: Percentile,
   stiffness: Percentile,
