@@ -51,10 +51,13 @@ fn row(tunnel: Tunnel, run: Run) -> List<Text> {
   claim (result[result.size - 2] == "SHORT") == (is_started(run.regime) and not run.lasts)
   claim if run.regime is :shock_inside(_) { result[result.size - 2] == "UNUSABLE" }
 
-  var numbers: List<Text> = ["{run.pressure}", figure(run.mass_flow)]
-  if tunnel.tank is some(source) { numbers.push(duration(tunnel, source, run)) }
   mark = if run.is_usable() { "usable" } else if run.is_short() { "SHORT" } else { "UNUSABLE" }
-  numbers + [mark, describe(run.regime)]
+  (kpa, mass_flow, flow) = ("{run.pressure}", figure(run.mass_flow), describe(run.regime))
+  if tunnel.tank is some(source) {
+    [kpa, mass_flow, duration(tunnel, source, run), mark, flow]
+  } else {
+    [kpa, mass_flow, mark, flow]
+  }
 }
 
 fn duration(tunnel: Tunnel, source: Tank, run: Run) -> Text {
